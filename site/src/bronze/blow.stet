@@ -1,6 +1,6 @@
 // One blow of the smith's hammer.
 import ./overtone { Overtone }
-import ./point { Spot }
+import ./point { Microns, Spot }
 
 // A percentage of the smith's full swing.
 pub type Force = Int where 1 <= it <= 100
@@ -10,3 +10,16 @@ pub type Easing = Int where 1 <= it <= 1_000
 
 // A blow lands where it flattens the sharp tone of one overtone.
 pub data Blow { at: Spot, force: Force, overtone: Overtone, easing: Easing }
+
+// The radius of the dent.
+pub fn Blow.reach(self) -> Microns { 36_000 + 240 * @force }
+
+// How far this blow moves the fleck that was poured at `home`, across and up, in microns. The
+// bronze spreads away from the hammer, less and less toward the edge of the dent.
+pub fn Blow.push(self, home: Spot) -> (Int, Int) {
+  (across, up, reach) = (home.x - @at.x, home.y - @at.y, @reach())
+  room = reach * reach - across * across - up * up
+  if room <= 0 { return (0, 0) }
+  stretch = room * 1_000 / (reach * reach) * @force
+  (across * stretch / 2_500_000, up * stretch / 2_500_000)
+}

@@ -1,0 +1,30 @@
+fn blow_at(x: Int, y: Int) -> Blow {
+  Blow { at: Spot { x, y }, force: 100, overtone: :mouth, easing: 1 }
+}
+
+test "the flecks are all different, and cover the disc evenly" {
+  homes = pour()
+  expect Set.of(homes).size == 100_000
+  expect homes.all(home => home.point().radius() < 1.003)
+  expect 24_800 < homes.count(home => home.point().radius() < 0.5) < 25_200
+  expect 24_800 < homes.count(home => home.x > 0 and home.y > 0) < 25_200
+}
+
+test "a blow pushes a fleck straight away from it, if the fleck is in its dent" {
+  home = Spot { x: 30_000, y: 0 }
+  blows = [blow_at(0, 0), blow_at(-30_000, 0), blow_at(30_000, 0), blow_at(30_000, 30_000)]
+
+  // Halfway to the edge of a 60 mm dent, the bronze stretches by three quarters of 4%.
+  expect hammered(home, blows) == Fleck { home, across: 900, up: -900 }
+  expect blows_that_move(home, blows) == [1, 4]
+}
+
+test "any wandering through the blows ends where going straight there does" (stops: List<u8>) {
+  homes = [Spot { x: 30_000, y: 0 }, Spot { x: -7_001, y: 12_345 }, Spot { x: 250_000, y: 0 }]
+  blows = [blow_at(0, 0), blow_at(9_000, -333), blow_at(30_000, 30_000)]
+  var sheet = Sheet(homes, blows)
+  for stop in stops {
+    sheet.go_to(stop % 4)
+    expect sheet.flecks == homes.map(home => hammered(home, blows[..stop % 4]))
+  }
+}
