@@ -1,0 +1,54 @@
+import ./casting { cast }
+import ./smith { plan_blows }
+import ./tuning { phase, tones }
+
+const places: List<Point> = [
+  Point { x: 0.05, y: -0.55 },
+  Point { x: 0.2, y: -0.7 },
+  Point { x: 0.45, y: 0.2 },
+  Point { x: 0.3, y: 0.55 },
+  Point { x: 0.8, y: -0.4 },
+]
+
+// This shares no formula for beats with the code. It plays all fourteen tones as sine waves, each
+// at its own frequency, and measures how far they move a place in one cycle of the fundamental.
+test "the tremble is what playing the tones themselves gives" {
+  pairs = cast(3)
+  blows = plan_blows(pairs, 3)
+  vibration = Vibration(pairs, places)
+  for (struck, rung_ms) in [(0, 0), (0, 300), (0, 7_450), (200, 1_900), (364, 5_000)] {
+    trembles = vibration.trembles(:all, Overtone.all.map(it => phase(blows, struck, it, rung_ms)))
+    for index, place in places {
+      var squares = 0.0
+      for sample in -100..100 {
+        seconds = F64(rung_ms) / 1_000.0 + F64(sample) / 200.0 / 55.0
+        height = Overtone.all.sum(overtone => {
+          (a, b) = pairs[Int(overtone)].swings(Probe(place))
+          (low, high) = tones(blows, struck, overtone)
+          head_start = F64(phase(blows, struck, overtone, 0)) / 1e6
+          a * (tau * F64(low) / 1e3 * seconds).sin()
+            + b * (tau * (F64(high) / 1e3 * seconds + head_start)).sin()
+        })
+
+        squares += height * height
+      }
+
+      // A sine wave's mean square is half the square of its swing.
+      expect (Int(trembles[index]) - graded(2.0 * squares / 200.0)).abs() <= 1
+    }
+  }
+}
+
+test "an overtone that's left out has no say" {
+  vibration = Vibration(cast(3), places)
+  at_rest: List<Phase> = [0, 0, 0, 0, 0, 0, 0]
+  mouth_moved: List<Phase> = [0, 500_000, 0, 0, 0, 0, 0]
+  others_moved: List<Phase> = [500_000, 0, 500_000, 500_000, 500_000, 500_000, 500_000]
+  for (mix, unheard, heard) in [
+    (Mix.only(:mouth), others_moved, mouth_moved),
+    (Mix.without(:mouth), mouth_moved, others_moved),
+  ] {
+    expect vibration.trembles(mix, unheard) == vibration.trembles(mix, at_rest)
+    expect vibration.trembles(mix, heard) != vibration.trembles(mix, at_rest)
+  }
+}
