@@ -22,10 +22,21 @@ pub fn shade(sieve: Sieve, tremble: Tremble, tremble_above: Tremble) -> Shade {
   u8((plain_shade + (carved - plain_shade) * relief).to_int_clamped(0, 255))
 }
 
-pub data Color { red: u8, green: u8, blue: u8 }
+// Red is the lowest byte, then green and blue, as a canvas has them.
+pub type Color = u32
+
+fn rgb(red: u8, green: u8, blue: u8) -> Color { u32(red) | (u32(green) << 8) | (u32(blue) << 16) }
+
+// The shares are out of 256, and add up to no more than that. Red and blue are far enough apart to
+// be multiplied in one go.
+pub fn blend(a: Color, a_share: u32, b: Color, b_share: u32) -> Color {
+  red_blue = (a & 0xff00ff) *% a_share +% (b & 0xff00ff) *% b_share
+  green = (a & 0x00ff00) *% a_share +% (b & 0x00ff00) *% b_share
+  ((red_blue & 0xff00ff00) | (green & 0x00ff0000)) >> 8
+}
 
 // This matches the page's background in style.css.
-pub const night = Color { red: 13, green: 11, blue: 10 }
+pub const night = rgb(13, 11, 10)
 
 // Each ramp runs evenly from the darkest shade to the brightest.
 const cold_ramp = [0x0c1211, 0x3c2c1c, 0x74481f, 0xad7434, 0xe0ae5e, 0xfff3cf]
@@ -34,10 +45,8 @@ const hot_ramp = [0x140603, 0xb02c06, 0xff7412, 0xffad33, 0xffdc7a, 0xfffbe6]
 // The color of every shade, at a heat from 0 to 1.
 pub fn palette(heat: F64) -> List<Color> {
   // Cooling metal loses its yellow before its red.
-  List.filled_by(256, level => Color {
-    red: channel(level, 16, heat),
-    green: channel(level, 8, heat * heat * heat),
-    blue: channel(level, 0, heat),
+  List.filled_by(256, level => {
+    rgb(channel(level, 16, heat), channel(level, 8, heat * heat * heat), channel(level, 0, heat))
   })
 }
 

@@ -1,17 +1,15 @@
 import ../bronze/point { Spot }
-import ./camera { zoom_on }
 
 // Paints a close view of the gong's middle, with every fleck moved out of sight but one.
 fn paint_alone(id: FleckId, fleck: Fleck, sieve: Sieve) -> List<u8> {
   var flecks = List.filled(fleck_count, Fleck { home: Spot { x: 290_000, y: 0 } })
   flecks[id] = fleck
   trembles = List.filled(fleck_count / 2, u8(100))
-  var pixels = List.filled(4 * 100 * 100, u8(0))
-  camera = Camera { width: 100.0, height: 100.0, zoom: zoom_on(Point { x: 0.0, y: 0.0 }, 32.0) }
-  Painter(camera)
-    .paint(edit pixels, flecks, Light { sieve, trembles, trembles_above: trembles, heat: 0.0 })
-  pixels
+  camera = Camera { width: 100, height: 100, middle_x: 50.0, middle_y: 50.0, radius: 1_500.0 }
+  paint(camera, flecks, Light { sieve, trembles, trembles_above: trembles, heat: 0.0 })
 }
+
+const night_red = 13
 
 fn red_at(pixels: [u8], x: Int, y: Int) -> u8 { pixels[4 * (100 * y + x)] }
 
@@ -21,12 +19,12 @@ test "a fleck is painted where the hammer has moved it, and is only dimmed by th
   // A pixel is 0.2 mm here, and the darkest plain paper, in the shadow of a dent, has a red of 77.
   fleck = Fleck { home: Spot { x: 0, y: 0 }, across: 6_000, up: 4_000 }
   expect red_at(paint_alone(id, fleck, 0), 80, 30) >= 77
-  expect red_at(paint_alone(id, fleck, 0), 50, 50) == night.red
-  expect night.red < red_at(paint_alone(id, fleck, 100), 80, 30) < 35
+  expect red_at(paint_alone(id, fleck, 0), 50, 50) == night_red
+  expect night_red < red_at(paint_alone(id, fleck, 100), 80, 30) < 35
 }
 
 test "a fleck that hangs over one edge doesn't come back at the other" {
   pixels = paint_alone(7, Fleck { home: Spot { x: 10_000, y: 0 } }, 0)
   expect red_at(pixels, 99, 50) > 90
-  for y in 0..100 { expect red_at(pixels, 0, y) == night.red }
+  for y in 0..100 { expect red_at(pixels, 0, y) == night_red }
 }

@@ -2,11 +2,12 @@
 import math { tau }
 import random
 import ../bronze/point { Point }
+import ./camera { Pixels }
 
 pub const cut_count = 48
 
 // The furthest that a corner is from its fleck's middle, in radii of the gong.
-pub const fleck_reach = 0.0066
+pub const fleck_reach = 0.006
 
 // The corners of one of the cuts, clockwise round its middle.
 pub fn corners(cut: Int) -> List<Point> {
@@ -19,11 +20,11 @@ pub fn corners(cut: Int) -> List<Point> {
   })
 }
 
-pub type Pixels = Int where 0 <= it <= 16_384
+// One pixel takes `paper` of the fleck's color and keeps `beneath` of its own, both out of 256.
+pub data Dab { paper: u16, beneath: u16 }
 
-// A cut and its shadow at one size, as a square of pixels. For each, `paper` is how much of the
-// fleck's color it takes, and `beneath` is how much of its old color it keeps, both out of 256.
-pub data Stamp { side: Pixels, paper: List<u16>, beneath: List<u16> }
+// A cut and its shadow at one size, as a square of pixels.
+pub data Stamp { side: Pixels, dabs: List<Dab> }
 
 // `radius` is the gong's, in pixels.
 pub fn Stamp.new(cut: Int, radius: F64) -> Stamp {
@@ -35,7 +36,7 @@ pub fn Stamp.new(cut: Int, radius: F64) -> Stamp {
   // From far off, a shadow is thinner than a pixel and would only muddy the color.
   darkest = (0.2 * lift).clamp(0.0, 0.5)
   var fibers = random.new(cut)
-  var stamp = Stamp { side, paper: [], beneath: [] }
+  var stamp = Stamp { side, dabs: [] }
   for row in 0..side {
     for column in 0..side {
       (x, y) = (F64(column) - F64(side - 1) / 2.0, F64(side - 1) / 2.0 - F64(row))
@@ -46,8 +47,8 @@ pub fn Stamp.new(cut: Int, radius: F64) -> Stamp {
 
       // The scissors leave a pale edge, and the face has a faint grain.
       sheen = if depth < 0.25 * lift { 1.0 } else { 1.0 - darkest * (0.2 + 0.08 * fibers.float()) }
-      stamp.paper.push(out_of_256(cover * sheen))
-      stamp.beneath.push(out_of_256((1.0 - cover) * (1.0 - darkest * shadow)))
+      beneath = (1.0 - cover) * (1.0 - darkest * shadow)
+      stamp.dabs.push(Dab { paper: out_of_256(cover * sheen), beneath: out_of_256(beneath) })
     }
   }
 
@@ -81,11 +82,11 @@ fn out_of_256(share: F64) -> u16 { u16((256.0 * share).to_int_clamped(0, 256)) }
 test "a stamp is paper in the middle and clear all round its border, and never overexposes" {
   stamp = Stamp(each(0..cut_count), 4_000.0)
   (side, last) = (stamp.side, stamp.side - 1)
-  expect stamp.beneath[side / 2 * side + side / 2] == 0
+  expect stamp.dabs[side / 2 * side + side / 2].beneath == 0
   for along in 0..side {
     border = [along, last * side + along, along * side, along * side + last]
-    expect border.all(at => stamp.paper[at] == 0)
+    expect border.all(at => stamp.dabs[at].paper == 0)
   }
 
-  for at, paper in stamp.paper { expect paper + stamp.beneath[at] <= 256 }
+  expect stamp.dabs.all(dab => dab.paper + dab.beneath <= 256)
 }

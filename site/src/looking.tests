@@ -1,0 +1,32 @@
+// Helpers that the page's tests share.
+import test_tabs { BrowserTab, TestColor, css, open_blank_tab, wait }
+import ./bronze/point { Point }
+
+// Painting is slow in a test, so the window is small and has few frames.
+pub fn open_gong(address: Str = "/") -> BrowserTab {
+  tab = open_blank_tab()
+  tab.resize(1_000, 760)
+  tab.set_frame_rate(4)
+  tab.visit(address)
+  wait_for_a_frame()
+  tab
+}
+
+pub fn wait_for_a_frame() { wait(260ms) }
+
+// Where a point of the gong is on the stage, while the whole gong shows.
+pub fn pixel_of(tab: BrowserTab, point: Point) -> (F64, F64) {
+  box = tab.bounding_box(css("#gong"))
+  radius = min(box.width, box.height) / 2.14
+  (box.width / 2.0 + point.x * radius, box.height / 2.0 - point.y * radius)
+}
+
+pub fn color_of(tab: BrowserTab, point: Point) -> TestColor {
+  (x, y) = pixel_of(tab, point)
+  tab.color_at(css("#gong"), x, y)
+}
+
+// How many flecks the page says are kept, how many are sieved out, and how many there are.
+pub fn counts(tab: BrowserTab) -> List<Int> {
+  tab.texts(css(".tally dd")).map(text => text.replace(",", "").to_int() else panic("not a count"))
+}

@@ -1,0 +1,47 @@
+// Makes the picture of one gong. This is the heavy part of each frame, so it runs as Wasm.
+import ../bronze/blow { Blow }
+import ../bronze/casting { cast }
+import ../bronze/flecks { Sheet, pour, twin_count }
+import ../bronze/point { Point }
+import ../bronze/sieve { Sieve, Tally, tally }
+import ../bronze/tremble { Mix, Vibration }
+import ../bronze/tuning { Phase }
+import ./camera { Camera }
+import ./painter { Light, paint }
+
+// All that a gong's picture depends on.
+pub data Scene {
+  camera: Camera,
+  struck: Size,
+  phases: List<Phase>,
+  mix: Mix,
+  sieve: Sieve,
+  heat: F64,
+}
+
+pub data Picture { pixels: List<u8>, count: Tally }
+
+pub unique type Easel {
+  sheet: Sheet,
+  vibration: Vibration,        // At each pair of twins.
+  vibration_above: Vibration,  // Just above each pair, which gives the picture its relief.
+}
+  claim @sheet.flecks.size == 100_000
+
+export fn Easel.new(seed: Int, blows: [Blow]) -> Easel {
+  (pairs, homes) = (cast(seed), pour())
+  places = List.filled_by(twin_count, twin => homes[2 * twin].point())
+  Easel {
+    sheet: Sheet(homes, blows),
+    vibration: Vibration(pairs, places),
+    vibration_above: Vibration(pairs, places.map(place => place.plus(Point { x: 0.0, y: 0.01 }))),
+  }
+}
+
+export fn Easel.paint(edit self, scene: Scene) -> Picture {
+  @sheet.go_to(scene.struck)
+  trembles = @vibration.trembles(scene.mix, scene.phases)
+  trembles_above = @vibration_above.trembles(scene.mix, scene.phases)
+  light = Light { sieve: scene.sieve, trembles, trembles_above, heat: scene.heat }
+  Picture { pixels: paint(scene.camera, @sheet.flecks, light), count: tally(scene.sieve, trembles) }
+}
