@@ -24,6 +24,7 @@ main {
 }
 
 .stage { grid-area: stage }
+.timeline { grid-area: timeline; padding: 0.25rem 1.25rem 1rem }
 .left { grid-area: left }
 .right { grid-area: right }
 
@@ -55,5 +56,6 @@ h2, h2 label {
   main { display: flex; flex-direction: column; gap: 1.25rem; height: auto; padding: 1rem 1rem 2rem }
   .wing { display: contents }
   h1 { order: -4; font-size: 1.6rem; text-align: center }
+  .timeline { order: -1; padding: 0 }
   .stage { order: -3; height: min(100vw, 66svh); margin: -0.75rem -1rem }
 }

@@ -1,6 +1,7 @@
 import site
 import ./sifting { SieveControl }
 import ./stage { Stage }
+import ./timeline { Timeline }
 
 const config = site.Config { base: "./", wasm: ["site/src/picture/easel"] }
 
@@ -11,5 +12,6 @@ view Page() {
       <SieveControl/>
     </div>
     <Stage/>
+    <Timeline/>
   </main>
 }

@@ -1,29 +1,53 @@
 // The state of the gong on the page, and what follows from it.
 import ./bronze/casting { cast }
-import ./bronze/instant { poured }
+import ./bronze/instant { Instant, Struck, poured }
 import ./bronze/overtone { Overtone }
-import ./bronze/smith { plan_blows }
+import ./bronze/smith { blow_count, plan_blows }
 import ./bronze/tremble { Mix }
-import ./bronze/tuning { phase }
+import ./bronze/tuning { beat, phase }
+
+// The gong rings on while the smith rests, unless time itself is frozen.
+pub type Pace = ringing | hammering | frozen
 
 pub var seed = 1
 pub var now = poured
+pub var pace = Pace.ringing
 pub var mix = Mix.all
 
 pub live pairs = cast(@seed)
 pub live blows = plan_blows(@pairs, @seed)
 pub live struck = @now.struck
 pub live heat = @now.heat()
+pub live beats = Overtone.all.map(overtone => beat(@blows, @struck, overtone))
 pub live phases = Overtone.all.map(overtone => phase(@blows, @now.struck, overtone, @now.rung_ms))
+
+// The gong rings afresh from that blow, so it looks just as it did when the blow first landed.
+pub fn go_to(blow: Struck) {
+  @now = Instant { struck: blow }
+  if @pace == :hammering { @pace = :ringing }
+}
+
+// The smith takes up from the next blow, or starts over if there's none.
+pub fn hammer() {
+  go_to(if @struck == blow_count { 0 } else { @struck + 1 })
+  @pace = :hammering
+}
+
+pub fn rest() { @pace = :ringing }
+pub fn freeze() { @pace = :frozen }
 
 // The beats go by the clock and not by the frame, so a slow screen doesn't slow them.
 task keep_time {
+  run while @pace != :frozen
+
   var last_frame = await next_frame_ms()
   loop {
     frame = await next_frame_ms()
 
     // A hidden tab gets no frames, and the smith waits for it to come back.
-    @now.ring((frame - last_frame).clamp(0, 1_000))
+    passed = (frame - last_frame).clamp(0, 1_000)
+    if @pace == :hammering { @now.hammer(passed) } else { @now.ring(passed) }
+    if @pace == :hammering and @struck == blow_count { rest() }
     last_frame = frame
   }
 }

@@ -30,3 +30,13 @@ pub fn color_of(tab: BrowserTab, point: Point) -> TestColor {
 pub fn counts(tab: BrowserTab) -> List<Int> {
   tab.texts(css(".tally dd")).map(text => text.replace(",", "").to_int() else panic("not a count"))
 }
+
+// The colors at a spread of places, to tell one picture from another.
+pub fn glimpse(tab: BrowserTab) -> List<TestColor> {
+  List.filled_by(24, index => color_of(tab, Point.polar(0.04 * F64(index), 2.4 * F64(index))))
+}
+
+pub fn slide(tab: BrowserTab, slider: Str, to: Int) {
+  tab.type(slider, "{to}")
+  wait_for_a_frame()
+}

@@ -2,6 +2,7 @@
 import browser
 import ./forge
 import ./picture/easel { Easel, Scene }
+import ./picture/marks { Marks }
 import ./sifting
 import ./viewport
 
@@ -14,6 +15,8 @@ live scene = Scene {
   heat: forge.heat,
 }
 
+live overlay = Marks { heat: forge.heat, flashes: marks.flashes(forge.blows, forge.now) }
+
 pub view Stage() {
   <div class="stage">
     <canvas id="gong" role="img" aria-label="The gong" on.mount={await animate(element)}></canvas>
@@ -25,13 +28,14 @@ fn animate(canvas: HTMLCanvasElement) {
   measure(canvas)
   ResizeObserver(_ => measure(canvas)).observe(canvas)
   var gong = Easel(forge.seed, forge.blows)
-  var painted: Scene? = none
+  var painted: (Scene, Marks)? = none
   loop {
-    if painted != @scene {
+    if painted != (@scene, @overlay) {
       picture = gong.paint(@scene)
       show(pen, ImageData(Uint8ClampedArray(picture.pixels), @scene.camera.width))
+      @overlay.draw(pen, viewport.lens, viewport.density)
       sifting.report(picture.count)
-      painted = @scene
+      painted = (@scene, @overlay)
     }
 
     _ = await Window.next_frame()

@@ -1,0 +1,43 @@
+.heading { display: flex; flex-wrap: wrap; align-items: center; gap: 0.25rem 1rem }
+.buttons { display: flex; gap: 0.15rem }
+.play { min-width: 6rem }
+.count { color: var(--faint); font: 1rem var(--font-heading) }
+.count b { color: var(--gold); font-size: 1.35rem; font-variant-numeric: lining-nums tabular-nums }
+.verdict { margin-left: auto }
+
+/* The bars are inset by half of the thumb's width, so that it stands right over its own blow. */
+.strip { position: relative; height: 2.75rem; padding: 0.25rem 6px }
+.strip svg { display: block; width: 100%; height: 100%; overflow: visible }
+.strip path { stroke-width: 0.55 }
+.landed { stroke: var(--gold) }
+.to-come { stroke: #6b4c2a }
+
+input { position: absolute; inset: 0; width: 100%; height: 100%; margin: 0; padding: 0 }
+input { appearance: none; background: none; cursor: ew-resize; touch-action: pan-y }
+input::-webkit-slider-runnable-track { height: 100%; background: none; border: 0 }
+input::-moz-range-track { background: none; border: 0 }
+input::-moz-range-progress { background: none }
+
+input::-webkit-slider-thumb {
+  appearance: none;
+  width: 12px;
+  height: 2.75rem;
+  margin: 0;
+  border: 3px solid var(--night);
+  border-radius: 6px;
+  background: #fff3cf;
+}
+
+input::-moz-range-thumb {
+  box-sizing: border-box;
+  width: 12px;
+  height: 2.75rem;
+  border: 3px solid var(--night);
+  border-radius: 6px;
+  background: #fff3cf;
+}
+
+@media (max-width: 40rem) {
+  .heading { justify-content: space-between; column-gap: 0 }
+  .verdict { width: 100% }
+}

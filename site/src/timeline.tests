@@ -1,0 +1,65 @@
+import test_tabs { css, wait }
+import ./looking { counts, glimpse, open_gong, slide }
+
+with test_tabs
+
+test "the face writhes until the last blow, and then is still" {
+  tab = open_gong()
+  slide(tab, "Sieve", 65)
+  for (blow, is_still) in [(1, false), (340, false), (364, true)] {
+    slide(tab, "Blow", blow)
+    wait(500ms)
+    before = (glimpse(tab), counts(tab))
+    wait(1s)
+    expect ((glimpse(tab), counts(tab)) == before) == is_still
+    expect tab.is_visible("Every overtone is in tune") == is_still
+    expect counts(tab)[2] == 100_000
+  }
+}
+
+test "going back to a blow restores its picture, from either side and after any wait" {
+  tab = open_gong()
+  slide(tab, "Sieve", 65)
+  tab.click("Freeze")
+  slide(tab, "Blow", 120)
+  first = (glimpse(tab), counts(tab))
+  for elsewhere in [364, 3] {
+    tab.click("Freeze")
+    slide(tab, "Blow", elsewhere)
+    wait(700ms)
+    expect glimpse(tab) != first.0
+    tab.click("Freeze")
+    slide(tab, "Blow", 120)
+    expect (glimpse(tab), counts(tab)) == first
+  }
+}
+
+test "the smith hammers, rests, stops at the last blow, and can start over" {
+  tab = open_gong()
+  expect tab.is_disabled("Previous blow")
+  slide(tab, "Blow", 340)
+  tab.click("Hammer")
+  wait(1s)
+  tab.click("Rest")
+  wait(1s)
+  expect tab.texts(css(".count")) == ["Blow 351 of 364"]
+  tab.click("Previous blow")
+  expect tab.value("Blow") == "350"
+  tab.click("Hammer")
+  wait(2s)
+  expect tab.value("Blow") == "364" and tab.is_disabled("Next blow")
+  tab.click("Hammer")
+  expect tab.value("Blow") == "0"
+}
+
+test "grabbing the strip stops the smith, and dragging it follows the pointer" {
+  tab = open_gong()
+  tab.click("Hammer")
+  width = tab.bounding_box("Blow").width
+  tab.point_at("Blow", 10.0, 20.0)
+  tab.pointer_down()
+  tab.point_at("Blow", width / 2.0, 20.0)
+  tab.pointer_up()
+  wait(1s)
+  expect tab.texts(css(".count")) == ["Blow 182 of 364"]
+}
