@@ -51,11 +51,19 @@ h2, h2 label {
 
 .hint { color: var(--faint); font-size: 0.8rem; line-height: 1.4 }
 
+.story p { min-height: 7.2em; font: 1.06rem/1.42 var(--font-heading) }
+
+.foundry { margin-top: auto }
+.foundry form { display: flex; flex-direction: row; flex-wrap: wrap; gap: 0.4rem }
+.foundry input { width: 4.2rem; text-align: center }
+
 /* On a narrow screen the wings come apart, and everything goes in one column under the gong. */
 @media (max-width: 60rem) {
   main { display: flex; flex-direction: column; gap: 1.25rem; height: auto; padding: 1rem 1rem 2rem }
   .wing { display: contents }
   h1 { order: -4; font-size: 1.6rem; text-align: center }
+  .story { order: -2 }
+  .story p { min-height: 4.3em }
   .timeline { order: -1; padding: 0 }
   .stage { order: -3; height: min(100vw, 66svh); margin: -0.75rem -1rem }
 }

@@ -1,6 +1,8 @@
 import site
+import ./foundry { Foundry }
 import ./sifting { SieveControl }
 import ./stage { Stage }
+import ./story { Story }
 import ./timeline { Timeline }
 
 const config = site.Config { base: "./", wasm: ["site/src/picture/easel"] }
@@ -9,9 +11,13 @@ view Page() {
   <main class="dark">
     <div class="wing left">
       <h1>"The Face " <i>"in the"</i> " Gong"</h1>
+      <Story/>
       <SieveControl/>
     </div>
     <Stage/>
     <Timeline/>
+    <div class="wing right">
+      <Foundry/>
+    </div>
   </main>
 }

@@ -1,4 +1,5 @@
 // The state of the gong on the page, and what follows from it.
+import router
 import ./bronze/casting { cast }
 import ./bronze/instant { Instant, Struck, poured }
 import ./bronze/overtone { Overtone }
@@ -9,7 +10,10 @@ import ./bronze/tuning { beat, phase }
 // The gong rings on while the smith rests, unless time itself is frozen.
 pub type Pace = ringing | hammering | frozen
 
-pub var seed = 1
+pub const last_seed = 9_999
+pub type Seed = Int where 1 <= it <= last_seed
+
+pub var seed: Seed = seed_in_address() else 1
 pub var now = poured
 pub var pace = Pace.ringing
 pub var mix = Mix.all
@@ -21,6 +25,18 @@ pub live heat = @now.heat()
 pub live beats = Overtone.all.map(overtone => beat(@blows, @struck, overtone))
 pub live phases = Overtone.all.map(overtone => phase(@blows, @now.struck, overtone, @now.rung_ms))
 
+fn seed_in_address() -> Seed? { Seed.of(try router.query("gong")?.to_int()) }
+
+pub fn pour(new_seed: Seed) {
+  @seed = new_seed
+  @now = poured
+  @pace = :ringing
+  @mix = :all
+  router.replace("?gong={new_seed}")
+}
+
+pub fn pour_another() { pour((@seed + Random.below(last_seed - 1)) % last_seed + 1) }
+
 // The gong rings afresh from that blow, so it looks just as it did when the blow first landed.
 pub fn go_to(blow: Struck) {
   @now = Instant { struck: blow }
@@ -30,7 +46,7 @@ pub fn go_to(blow: Struck) {
 // The smith takes up from the next blow, or starts over if there's none.
 pub fn hammer() {
   go_to(if @struck == blow_count { 0 } else { @struck + 1 })
-  @pace = :hammering
+  @pace = if @struck < blow_count { :hammering } else { :ringing }
 }
 
 pub fn rest() { @pace = :ringing }

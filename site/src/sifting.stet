@@ -2,15 +2,29 @@
 import ./bronze/flecks { fleck_count }
 import ./bronze/sieve { Sieve, Tally }
 
+// The mask is at its best about here.
+const revealing: Sieve = 67
+
 pub var setting: Sieve = 0
 var counted = Tally { kept: fleck_count, sieved: 0 }
 
 pub fn report(count: Tally) { @counted = count }
 
+// Slides the sieve from open to where the mask shows, quickly at first and then slowly.
+pub action sift() {
+  skip if running
+
+  start = await Window.next_frame()
+  while @setting < revealing {
+    left = max(0.0, 1.0 - (await Window.next_frame() - start) / 3_000.0)
+    @setting = (F64(revealing) * (1.0 - left * left)).ceil().to_int_clamped(0, revealing)
+  }
+}
+
 pub view SieveControl() {
   <section class="sieve">
     <h2><label for="sieve">"Sieve"</label></h2>
-    <input id="sieve" type="range" min="0" max="100" value={edit @setting}/>
+    <input id="sieve" type="range" min="0" max="100" value={edit @setting} on.input={sift.stop()}/>
     <dl class="tally">
       <div><dt>"hold on"</dt><dd>{@counted.kept.with_commas()}</dd></div>
       <div><dt>"sieved out"</dt><dd>{@counted.sieved.with_commas()}</dd></div>

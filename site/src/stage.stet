@@ -19,7 +19,13 @@ live overlay = Marks { heat: forge.heat, flashes: marks.flashes(forge.blows, for
 
 pub view Stage() {
   <div class="stage">
-    <canvas id="gong" role="img" aria-label="The gong" on.mount={await animate(element)}></canvas>
+    <canvas
+      id="gong"
+      key={forge.seed}
+      role="img"
+      aria-label="The gong"
+      on.mount={await animate(element)}
+    ></canvas>
   </div>
 }
 

@@ -1,0 +1,35 @@
+import test_tabs { BrowserTab, TestColor }
+import ./looking { glimpse, open_gong, slide }
+
+with test_tabs
+
+fn face_on(tab: BrowserTab) -> List<TestColor> {
+  tab.click("Freeze")
+  slide(tab, "Sieve", 65)
+  slide(tab, "Blow", 10)
+  glimpse(tab)
+}
+
+test "another number pours another face, and its address brings that face back" {
+  tab = open_gong()
+  first = face_on(tab)
+  tab.type("Gong number", "42")
+  tab.click("Pour")
+  expect tab.address() == "/?gong=42" and tab.value("Blow") == "0"
+  second = face_on(tab)
+  expect second != first
+  tab.reload()
+  expect face_on(tab) == second
+}
+
+test "a number that isn't a gong's is refused, in the address and in the field" {
+  tab = open_gong("/?gong=10000")
+  expect tab.value("Gong number") == "1"
+  for typed in ["", "0", "10000", "brass"] {
+    tab.type("Gong number", typed)
+    expect tab.is_disabled("Pour") and tab.is_visible("Gongs are numbered from 1 to 9999.")
+  }
+
+  tab.click("Any")
+  expect tab.address() == "/?gong={tab.value("Gong number")}" and tab.is_enabled("Pour")
+}
