@@ -1,5 +1,6 @@
 import site
 import ./foundry { Foundry }
+import ./layers { Layers }
 import ./sifting { SieveControl }
 import ./stage { Stage }
 import ./story { Story }
@@ -17,6 +18,7 @@ view Page() {
     <Stage/>
     <Timeline/>
     <div class="wing right">
+      <Layers/>
       <Foundry/>
     </div>
   </main>

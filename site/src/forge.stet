@@ -49,6 +49,7 @@ pub fn hammer() {
   @pace = if @struck < blow_count { :hammering } else { :ringing }
 }
 
+pub fn set_mix(new_mix: Mix) { @mix = new_mix }
 pub fn rest() { @pace = :ringing }
 pub fn freeze() { @pace = :frozen }
 

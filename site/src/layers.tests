@@ -1,0 +1,67 @@
+import test_tabs { BrowserTab, css, wait }
+import ./bronze/mould { Mould }
+import ./bronze/point { Point }
+import ./looking { color_of, counts, open_gong, slide, wait_for_a_frame }
+
+with test_tabs
+
+fn choose(tab: BrowserTab, target: Str) {
+  tab.click(target)
+  wait_for_a_frame()
+}
+
+// Whether there's a hole beside the pupil, and whether there's one low in the middle.
+fn eye_and_mouth(tab: BrowserTab) -> (Bool, Bool) {
+  eye = Mould(3).knot_at(:together).plus(Point { x: 0.1, y: 0.0 })
+  (color_of(tab, eye).r < 40, color_of(tab, Point { x: 0.1, y: -0.55 }).r < 40)
+}
+
+test "an overtone shows its own layer alone, and the rest of the face does without it" {
+  tab = open_gong("/?gong=3")
+  slide(tab, "Sieve", 55)
+  slide(tab, "Blow", 364)
+  wait(500ms)
+  expect eye_and_mouth(tab) == (true, true)
+  choose(tab, css(".layer", showing: "Mouth"))
+  expect eye_and_mouth(tab) == (false, true)
+  choose(tab, "The rest")
+  expect eye_and_mouth(tab) == (true, false)
+  choose(tab, css(".layer", showing: "Mouth"))
+  expect eye_and_mouth(tab) == (true, true)
+  expect tab.texts(css(".layer .beat")) == List.filled(7, Text("in tune"))
+  expect tab.texts(css(".layer small"))[1] == "440.000 and 440.000 Hz"
+}
+
+test "a lone overtone's mask repeats at just the difference between the tones that are listed" {
+  set_time_limit(120s)
+  tab = open_gong()
+  slide(tab, "Sieve", 65)
+  choose(tab, css(".layer", showing: "Mouth"))
+  slide(tab, "Blow", 100)
+  words = tab.texts(css(".layer small"))[1].split(' ').list().filter_map(word => word.to_float())
+  seconds = 1.0 / (words[1] - words[0])
+  expect tab.texts(css(".layer .beat"))[1] == "beats every {seconds.to_fixed(2)} s"
+
+  // The lower lip drops past this place once in each beat. A frame is a quarter of a second.
+  is_open = List.filled_by(60, _ => {
+    wait(250ms)
+    color_of(tab, Point { x: 0.02, y: -0.81 }).r < 40
+  })
+
+  var openings = List<Int>()
+  for frame in 2..60 {
+    if is_open[frame] and not is_open[frame - 1] { openings.push(frame) }
+  }
+
+  expect openings.size >= 4
+  for beats, frame in openings {
+    expect (F64(frame - openings[0]) / 4.0).is_near(F64(beats) * seconds, 0.25)
+  }
+}
+
+test "choosing a layer of a plain disc brings in the sieve" {
+  tab = open_gong()
+  choose(tab, css(".layer", showing: "Lace"))
+  wait(3s)
+  expect counts(tab)[1] > 0
+}
