@@ -1,5 +1,7 @@
 // The canvas that the gong hangs in.
 import browser
+import extra/gestures
+import extra/zoomable/buttons { Buttons }
 import ./forge
 import ./picture/easel { Easel, Scene }
 import ./picture/marks { Marks }
@@ -18,14 +20,29 @@ live scene = Scene {
 live overlay = Marks { heat: forge.heat, flashes: marks.flashes(forge.blows, forge.now) }
 
 pub view Stage() {
+  var pointers = gestures.Pointers.new()
+
   <div class="stage">
     <canvas
       id="gong"
       key={forge.seed}
+      class.zoomed={viewport.scale > 1.0}
       role="img"
-      aria-label="The gong"
+      aria-label="The gong. Plus and minus zoom, and the arrows move."
+      tabindex="0"
       on.mount={await animate(element)}
+      on.pointerdown={if event.button == 0 { @pointers.press(event) }}
+      on.pointermove={if @pointers.move(event) is some(motion) { viewport.follow(motion) }}
+      on.pointerup={@pointers.lift(event)}
+      on.pointercancel={@pointers.cancel(event)}
+      on.wheel.prevent={viewport.follow(gestures.wheel(event, always_zooms: true))}
+      on.keydown={
+        motion = gestures.key(event, F64(viewport.lens.width), F64(viewport.lens.height)) else return
+        event.prevent_default()
+        viewport.follow(motion)
+      }
     ></canvas>
+    <Buttons can_zoom_in={viewport.scale < viewport.closest} can_zoom_out={viewport.scale > 1.0} on.zoom={viewport.zoom_by(value)}/>
   </div>
 }
 

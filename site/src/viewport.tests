@@ -1,0 +1,37 @@
+import test_tabs { css, wait }
+import ./looking { color_of, glimpse, open_gong, slide, wait_for_a_frame }
+
+// This is beside the gong while all of it shows.
+const corner = Point { x: 0.8, y: 0.8 }
+
+test "the wheel, a pinch and the keys each zoom in, and zooming out restores the picture"
+    with test_tabs {
+  tab = open_gong()
+  slide(tab, "Blow", 364)
+  wait(500ms)
+  (whole, gong) = (glimpse(tab), css("#gong"))
+  for way in 0..3 {
+    match way {
+      0 => tab.scroll_by(gong, 0.0, -600.0)
+      1 => {
+        tab.finger_down(gong, 200.0, 300.0)
+        tab.finger_down(gong, 260.0, 300.0, finger: 2)
+        tab.finger_move(gong, 400.0, 300.0, finger: 2)
+        tab.cancel_touch()
+      }
+      else => tab.press_in(gong, "+")
+    }
+
+    wait_for_a_frame()
+    expect color_of(tab, corner).r > 40
+    tab.press_in(gong, "0")
+    wait_for_a_frame()
+    expect glimpse(tab) == whole
+  }
+}
+
+test "a flight keeps its goal in sight all the way" {
+  goal = Zoom(40.0, 0.9, 0.2)
+  here = partway(Zoom(), goal, F64(each(0..=10)) / 10.0)
+  expect 0.0 < drawn_at(goal.x, here.x, here.scale, Extent(100.0, 100.0)) < 100.0
+}
