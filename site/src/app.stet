@@ -1,5 +1,6 @@
 import site
 import ./foundry { Foundry }
+import ./inspector { Inspector }
 import ./layers { Layers }
 import ./sifting { SieveControl }
 import ./stage { Stage }
@@ -9,11 +10,12 @@ import ./timeline { Timeline }
 const config = site.Config { base: "./", wasm: ["site/src/picture/easel"] }
 
 view Page() {
-  <main class="dark">
+  <main class="dark" on.keydown.escape={inspector.let_go()}>
     <div class="wing left">
       <h1>"The Face " <i>"in the"</i> " Gong"</h1>
       <Story/>
       <SieveControl/>
+      <Inspector/>
     </div>
     <Stage/>
     <Timeline/>

@@ -3,6 +3,7 @@ import browser
 import extra/gestures
 import extra/zoomable/buttons { Buttons }
 import ./forge
+import ./inspector
 import ./picture/easel { Easel, Scene }
 import ./picture/marks { Marks }
 import ./sifting
@@ -17,7 +18,7 @@ live scene = Scene {
   heat: forge.heat,
 }
 
-live overlay = Marks { heat: forge.heat, flashes: marks.flashes(forge.blows, forge.now) }
+live overlay = Marks { heat: forge.heat, flashes: marks.flashes(forge.blows, forge.now), spotlight: inspector.spotlight }
 
 pub view Stage() {
   var pointers = gestures.Pointers.new()
@@ -28,14 +29,15 @@ pub view Stage() {
       key={forge.seed}
       class.zoomed={viewport.scale > 1.0}
       role="img"
-      aria-label="The gong. Plus and minus zoom, and the arrows move."
+      aria-label="The gong. Plus and minus zoom, the arrows move, and Enter picks a fleck."
       tabindex="0"
       on.mount={await animate(element)}
       on.pointerdown={if event.button == 0 { @pointers.press(event) }}
       on.pointermove={if @pointers.move(event) is some(motion) { viewport.follow(motion) }}
-      on.pointerup={@pointers.lift(event)}
+      on.pointerup={if @pointers.lift(event) { inspector.pick(event.x, event.y) }}
       on.pointercancel={@pointers.cancel(event)}
       on.wheel.prevent={viewport.follow(gestures.wheel(event, always_zooms: true))}
+      on.keydown.enter={inspector.pick_middle()}
       on.keydown={
         motion = gestures.key(event, F64(viewport.lens.width), F64(viewport.lens.height)) else return
         event.prevent_default()

@@ -11,6 +11,7 @@
 .strip path { stroke-width: 0.55 }
 .landed { stroke: var(--gold) }
 .to-come { stroke: #6b4c2a }
+.lit { stroke: var(--verdigris); stroke-width: 2px; vector-effect: non-scaling-stroke }
 
 input { position: absolute; inset: 0; width: 100%; height: 100%; margin: 0; padding: 0 }
 input { appearance: none; background: none; cursor: ew-resize; touch-action: pan-y }

@@ -2,6 +2,7 @@
 import icons { Icon }
 import ./bronze/smith { blow_count }
 import ./forge
+import ./inspector
 import ./wording { beat_in_words }
 
 const strip_height = 40.0
@@ -40,6 +41,7 @@ pub view Timeline() {
       <svg viewBox="0 0 {blow_count} {strip_height}" preserveAspectRatio="none" aria-hidden="true">
         <path class="landed" d={bars(0, forge.struck)}/>
         <path class="to-come" d={bars(forge.struck, blow_count)}/>
+        for number in inspector.movers { <line class="lit" x1={number} x2={number} y1="0" y2={strip_height}/> }
       </svg>
       <input
         type="range"

@@ -68,6 +68,19 @@ pub fn blows_that_move(home: Spot, blows: [Blow]) -> List<Int> {
   numbers
 }
 
+// The fleck that these blows have left nearest to `point`, or none if that's off the gong.
+pub fn fleck_at(point: Point, homes: [Spot], blows: [Blow]) -> FleckId? {
+  var nearest: FleckId? = none, least = 0.02
+  for id in 0..fleck_count {
+    // No fleck is hammered nearly this far, so most needn't be followed.
+    if homes[id].point().distance_to(point) > 0.12 { continue }
+    distance = hammered(homes[id], blows).point().distance_to(point)
+    if distance < least { (nearest, least) = (some(id), distance) }
+  }
+
+  nearest
+}
+
 // All the flecks, partway through the hammering. It moves a blow at a time in either direction,
 // which is far quicker than hammering each fleck from the start.
 pub type Sheet {

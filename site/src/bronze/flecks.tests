@@ -28,3 +28,10 @@ test "any wandering through the blows ends where going straight there does" (sto
     expect sheet.flecks == homes.map(home => hammered(home, blows[..stop % 4]))
   }
 }
+
+test "a fleck is found where the hammer has left it" {
+  (homes, id) = (pour(), each(0, 31_337, 99_999))
+  blows = List.filled(10, blow_at(homes[id].x - 30_000, homes[id].y))
+  expect fleck_at(homes[id].point().plus(Point { x: 0.03, y: 0.0 }), homes, blows) == id
+  expect fleck_at(Point { x: 0.9, y: 0.9 }, homes, blows) is none
+}

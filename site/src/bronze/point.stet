@@ -15,6 +15,10 @@ pub fn Point.angle_from_top(self) -> F64 { @x.abs().atan2(@y) }
 
 pub fn Point.plus(self, other: Point) -> Point { Point { x: @x + other.x, y: @y + other.y } }
 
+pub fn Point.distance_to(self, other: Point) -> F64 {
+  Point { x: @x - other.x, y: @y - other.y }.radius()
+}
+
 // The gong is 60 cm across.
 pub const radius_in_microns = 300_000
 

@@ -1,7 +1,7 @@
 // The smith, who listens to a casting and decides where to hit it.
 import math { pi }
 import random { Rng }
-import ./blow { Blow, Force }
+import ./blow { Blow }
 import ./casting { Pair }
 import ./overtone { Overtone }
 import ./point { Point }
@@ -10,26 +10,36 @@ import ./shape { Probe }
 const round_count = 26
 pub const blow_count = 364
 
-// In each round every overtone gets two blows, one on each side to keep the gong even. The rounds
-// get lighter as the gong comes into tune.
+// In each round every overtone gets two blows, one on each side to keep the gong even.
 pub fn plan_blows(pairs: [Pair], seed: Int) -> List<Blow> {
   claim result.size == blow_count
 
   var rng = random.stream(seed, 100)
-  sourness = Overtone.all.map(_ => 0.25 + 0.5 * rng.float())
+  courses = Overtone.all.map(overtone => plan_course(overtone, pairs[Int(overtone)], edit rng))
   var blows = List<Blow>()
   for round in 0..round_count {
-    for overtone in Overtone.all {
-      (point, leverage) = choose_place(pairs[Int(overtone)], edit rng)
-      force: Force = 90 - 3 * round + rng.between(-8, 8)
-      easing = (F64(force) * leverage * sourness[Int(overtone)]).to_int_clamped(1, 1_000)
-      blow = Blow { at: point.spot(), force, overtone, easing }
-      blows.push(blow)
-      blows.push(Blow { ..blow, at: blow.at.mirrored() })
+    for course in courses {
+      blows.push(course[round])
+      blows.push(Blow { ..course[round], at: course[round].at.mirrored() })
     }
   }
 
   blows
+}
+
+// One overtone's blows on the right side, which get lighter as it comes into tune. They mend half
+// of its sourness, and share that out by their force and their leverage.
+fn plan_course(overtone: Overtone, pair: Pair, edit rng: Rng) -> List<Blow> {
+  sourness = F64(rng.between(700, 1_700))
+  places = List.filled_by(round_count, _ => choose_place(pair, edit rng))
+  forces = List.filled_by(round_count, round => 90 - 3 * round + rng.between(-8, 8))
+  effects = List.filled_by(round_count, round => F64(forces[round]) * places[round].1)
+  List.filled_by(round_count, round => Blow {
+    at: places[round].0.spot(),
+    force: forces[round],
+    overtone,
+    easing: (sourness / 2.0 * effects[round] / effects.sum()).round().to_int_clamped(1, 1_000),
+  })
 }
 
 // Thinning the bronze flattens whichever tone bends it most. So the smith tries a few places, and

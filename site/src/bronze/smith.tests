@@ -6,7 +6,7 @@ test "every overtone starts sour enough to see, and too slow to flicker" {
   blows = plan_blows(cast(seed), seed)
   expect blows.size == 364
   expect blows.all(blow => blow.at.point().radius() < 1.0)
-  for overtone in Overtone.all { expect 200 < beat(blows, 0, overtone) < 2_500 }
+  for overtone in Overtone.all { expect 650 < beat(blows, 0, overtone) < 1_750 }
 }
 
 test "a seed always gets the same blows, and another seed gets others" {

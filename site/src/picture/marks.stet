@@ -6,13 +6,20 @@ import ../bronze/instant { Instant }
 import ../bronze/point { Point, to_radii }
 import ../bronze/tuning { ms_per_blow }
 import ./camera { Camera }
+import ./paper { corners, fleck_reach }
 
 const flash_ms = 400
 
 // A blow that has just landed. Its brightness fades from 1 to 0.
 pub data Flash { blow: Blow, brightness: F64 }
 
-pub data Marks { heat: F64, flashes: List<Flash> }
+// A blow that moves the chosen fleck, whether or not it has landed yet.
+pub data LitBlow { number: Int, blow: Blow, has_landed: Bool }
+
+// The chosen fleck is `at` the end of a trail that starts where it was poured.
+pub data Spotlight { at: Point, cut: Int, trail: List<Point>, blows: List<LitBlow> }
+
+pub data Marks { heat: F64, flashes: List<Flash>, spotlight: Spotlight? }
 
 pub fn flashes(blows: [Blow], now: Instant) -> List<Flash> {
   var found = List<Flash>()
@@ -38,6 +45,7 @@ pub fn Marks.draw(self, pen: CanvasRenderingContext2D, camera: Camera, density: 
     glow(pen, camera, at, 0.0, reach, 0.6 * flash.brightness)
   }
 
+  if @spotlight is some(spotlight) { spotlight.draw(pen, camera) }
   pen.restore()
 }
 
@@ -60,6 +68,77 @@ fn glow(
   circle(pen, (x, y), outer * camera.radius)
   pen.fill()
   pen.global_composite_operation = :source_over
+}
+
+fn Spotlight.draw(self, pen: CanvasRenderingContext2D, camera: Camera) {
+  pen.fill_style = night(0.18)
+  pen.fill_rect(0, 0, camera.width, camera.height)
+  for lit in @blows { draw_dent(pen, camera, lit, @at) }
+  for index, lit in @blows { draw_number(pen, label_place(camera, lit, @at, index), lit) }
+
+  trace_path(pen, camera, corners(@cut).map(corner => corner.plus(@at)))
+  pen.fill_style = verdigris(1.0)
+  pen.fill()
+
+  pen.stroke_style = "white"
+  circle(pen, camera.pixel_of(@at), fleck_reach * camera.radius + 6.0)
+  pen.stroke()
+  draw_trail(pen, camera, @trail)
+}
+
+fn draw_trail(pen: CanvasRenderingContext2D, camera: Camera, trail: [Point]) {
+  pen.stroke_style = night(1.0)
+  trace_path(pen, camera, trail)
+  pen.stroke()
+  pen.fill_style = "white"
+  for stop in trail {
+    circle(pen, camera.pixel_of(stop), 0.0003 * camera.radius)
+    pen.stroke()
+    pen.fill()
+  }
+}
+
+// Lights the dent, and a ray from its middle to the fleck.
+fn draw_dent(pen: CanvasRenderingContext2D, camera: Camera, lit: LitBlow, fleck: Point) {
+  middle = lit.blow.at.point()
+  pen.stroke_style = verdigris(if lit.has_landed { 0.9 } else { 0.3 })
+  pen.line_width = 1.5
+  circle(pen, camera.pixel_of(middle), to_radii(lit.blow.reach()) * camera.radius)
+  pen.stroke()
+  trace_path(pen, camera, [middle, fleck])
+  pen.stroke()
+}
+
+// A number goes where its blow landed, or slides along the ray to stay in sight. Neighbors slide to
+// different distances, so that they're less likely to cover each other.
+fn label_place(camera: Camera, lit: LitBlow, fleck: Point, index: Int) -> (F64, F64) {
+  (x, y) = camera.pixel_of(fleck)
+  (far_x, far_y) = camera.pixel_of(lit.blow.at.point())
+  longest = F64(min(camera.width, camera.height)) * (0.45 - 0.045 * F64(index % 5))
+  share = min(1.0, longest / (far_x - x).hypot(far_y - y))
+  (x + (far_x - x) * share, y + (far_y - y) * share)
+}
+
+fn draw_number(pen: CanvasRenderingContext2D, place: (F64, F64), lit: LitBlow) {
+  pen.begin_path()
+  pen.round_rect(place.0 - 15.0, place.1 - 9.0, 30, 18, 9)
+  pen.fill_style = if lit.has_landed { verdigris(1.0) } else { night(0.85) }
+  pen.fill()
+  pen.fill_style = if lit.has_landed { night(1.0) } else { verdigris(1.0) }
+  pen.font = "600 11px system-ui, sans-serif"
+  pen.text_align = :center
+  pen.fill_text("{lit.number}", place.0, place.1 + 4.0)
+}
+
+fn verdigris(opacity: F64) -> Text { "rgb(111 227 200 / {opacity})" }
+fn night(opacity: F64) -> Text { "rgb(13 11 10 / {opacity})" }
+
+fn trace_path(pen: CanvasRenderingContext2D, camera: Camera, points: [Point]) {
+  pen.begin_path()
+  for point in points {
+    (x, y) = camera.pixel_of(point)
+    pen.line_to(x, y)
+  }
 }
 
 fn circle(pen: CanvasRenderingContext2D, middle: (F64, F64), radius: F64) {

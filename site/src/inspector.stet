@@ -1,0 +1,111 @@
+// Following one fleck, and the blows that move it.
+import ./bronze/flecks { FleckId, blows_that_move, fleck_at, fleck_count, hammered, pour }
+import ./bronze/point { Point, Spot, radius_in_microns }
+import ./forge
+import ./picture/marks { LitBlow, Spotlight }
+import ./picture/painter { cut_of }
+import ./viewport
+
+const close_up = 32.0
+
+// This is about wide enough for all the dents that reach one fleck.
+const dents_in_view = 2.6
+
+var chosen: FleckId? = none
+
+live homes = pour()
+pub live movers: List<Int> = @chosen.map(id => blows_that_move(@homes[id], forge.blows)) else []
+live landed = @movers.filter(number => number <= forge.struck)
+
+pub live spotlight = @chosen.map(id => Spotlight {
+  at: place_after(@homes[id], forge.struck),
+  cut: cut_of(id),
+  trail: ([0] + @landed).map(number => place_after(@homes[id], number)),
+  blows: @movers.map(number => LitBlow {
+    number,
+    blow: forge.blows[number - 1],
+    has_landed: number <= forge.struck,
+  }),
+})
+
+fn place_after(home: Spot, struck: Int) -> Point { hammered(home, forge.blows[..struck]).point() }
+
+// Picks the fleck at this pixel of the stage, if there is one.
+pub fn pick(x: F64, y: F64) {
+  point = viewport.lens.point_at(x, y)
+  choose(fleck_at(point, @homes, forge.blows[..forge.struck]) else return)
+}
+
+pub fn pick_middle() {
+  pick(F64(viewport.lens.width) / 2.0, F64(viewport.lens.height) / 2.0)
+}
+
+fn choose(id: FleckId) {
+  @chosen = id
+  look_from(close_up)
+}
+
+fn look_from(scale: F64) {
+  if @spotlight is some(spotlight) { viewport.fly_to(spotlight.at, scale) }
+}
+
+pub fn let_go() {
+  @chosen = none
+  viewport.fly_to(Point { x: 0.0, y: 0.0 }, 1.0)
+}
+
+task let_go_of_the_old_gong {
+  restart on forge.seed
+
+  let_go()
+}
+
+pub view Inspector() {
+  <section class="inspector" tabindex="-1">
+    if @chosen is some(id) and @spotlight is some(spotlight) {
+      <h2>"Fleck {(id + 1).with_commas()}"</h2>
+      <History spotlight={spotlight}/>
+    } else {
+      <h2>"One fleck"</h2>
+      <p class="hint">
+        "Touch the gong anywhere to zoom to a single fleck, and light up every blow that moves it."
+      </p>
+      <button class="small" on.click={choose(Random.below(fleck_count))}>"Pick one for me"</button>
+    }
+  </section>
+}
+
+view History(spotlight: Spotlight) {
+  live millimeters = spotlight.at.distance_to(spotlight.trail[0]) * F64(radius_in_microns) / 1_000.0
+  live to_come = @movers.size - @landed.size
+  live is_close = viewport.scale > 8.0
+
+  <p class="history">
+    if @movers.is_empty() {
+      "The hammer never touches this one."
+    } else if @landed.is_empty() {
+      "It lies where it was poured, with {@to_come.with_noun("blow", "blows")} to come."
+    } else {
+      "{@landed.size.with_noun("blow has", "blows have")} moved it {@millimeters.to_fixed(1)} mm"
+      if @to_come > 0 { ", with {@to_come} to come." } else { "." }
+    }
+  </p>
+  <div class="blows">
+    for lit in spotlight.blows key lit.number {
+      <button
+        class="plain"
+        class.landed={lit.has_landed}
+        aria-label="Go to blow {lit.number}"
+        on.click={forge.go_to(lit.number)}
+      >
+        "{lit.number}"
+      </button>
+    }
+  </div>
+  <div class="row">
+    <button class="small" on.click={look_from(if @is_close { dents_in_view } else { close_up })}>
+      if @is_close { "See the dents" } else { "See it close" }
+    </button>
+    <button class="small ghost" on.click={let_go()}>"Let it go"</button>
+  </div>
+}
