@@ -13,7 +13,7 @@ pub type Pace = ringing | hammering | frozen
 pub const last_seed = 9_999
 pub type Seed = Int where 1 <= it <= last_seed
 
-pub var seed: Seed = seed_in_address() else 1
+pub var seed: Seed = seed_in_address() else 7
 pub var now = poured
 pub var pace = Pace.ringing
 pub var mix = Mix.all

@@ -24,7 +24,7 @@ test "another number pours another face, and its address brings that face back" 
 
 test "a number that isn't a gong's is refused, in the address and in the field" {
   tab = open_gong("/?gong=10000")
-  expect tab.value("Gong number") == "1"
+  expect tab.value("Gong number") == "7"
   for typed in ["", "0", "10000", "brass"] {
     tab.type("Gong number", typed)
     expect tab.is_disabled("Pour") and tab.is_visible("Gongs are numbered from 1 to 9999.")

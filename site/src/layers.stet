@@ -67,9 +67,9 @@ view Layer(overtone: Overtone) {
 fn animate(canvas: HTMLCanvasElement, overtone: Overtone) {
   pen = canvas.get_context("2d") else return
   loop {
-    painted = forge.phases[Int(overtone)]
-    pixels = @thumbnails.paint(overtone, forge.phases)
+    painted = (forge.phases[Int(overtone)], sifting.setting)
+    pixels = @thumbnails.paint(overtone, forge.phases, sifting.setting)
     pen.put_image_data(ImageData(Uint8ClampedArray(pixels), side), 0, 0)
-    await until forge.phases[Int(overtone)] != painted
+    await until (forge.phases[Int(overtone)], sifting.setting) != painted
   }
 }

@@ -1,6 +1,9 @@
 import test_tabs { BrowserTab, css, wait }
+import ./bronze/casting { cast }
 import ./bronze/mould { Mould }
 import ./bronze/point { Point }
+import ./bronze/sieve { keeps }
+import ./bronze/tremble { Vibration }
 import ./looking { color_of, counts, open_gong, slide, wait_for_a_frame }
 
 with test_tabs
@@ -32,6 +35,19 @@ test "an overtone shows its own layer alone, and the rest of the face does witho
   expect tab.texts(css(".layer small"))[1] == "440.000 and 440.000 Hz"
 }
 
+// A place that the first gong's mouth opens over for about half of each beat.
+fn moving_lip() -> Point {
+  places = List.filled_by(70, step => Point { x: 0.02, y: -0.3 - 0.01 * F64(step) })
+  vibration = Vibration(cast(7), places)
+  early = vibration.trembles(:only(:mouth), [150_000; 7])
+  late = vibration.trembles(:only(:mouth), [350_000; 7])
+  for step, place in reverse places {
+    if keeps(65, early[step]) != keeps(65, late[step]) { return place }
+  }
+
+  panic("the mouth doesn't move")
+}
+
 test "a lone overtone's mask repeats at just the difference between the tones that are listed" {
   set_time_limit(120s)
   tab = open_gong()
@@ -42,10 +58,11 @@ test "a lone overtone's mask repeats at just the difference between the tones th
   seconds = 1.0 / (words[1] - words[0])
   expect tab.texts(css(".layer .beat"))[1] == "beats every {seconds.to_fixed(2)} s"
 
-  // The lower lip drops past this place once in each beat. A frame is a quarter of a second.
+  // A frame is a quarter of a second.
+  lip = moving_lip()
   is_open = List.filled_by(60, _ => {
     wait(250ms)
-    color_of(tab, Point { x: 0.02, y: -0.81 }).r < 40
+    color_of(tab, lip).r < 40
   })
 
   var openings = List<Int>()

@@ -18,7 +18,11 @@ live scene = Scene {
   heat: forge.heat,
 }
 
-live overlay = Marks { heat: forge.heat, flashes: marks.flashes(forge.blows, forge.now), spotlight: inspector.spotlight }
+live overlay = Marks {
+  heat: forge.heat,
+  flashes: marks.flashes(forge.blows, forge.now),
+  spotlight: inspector.spotlight,
+}
 
 pub view Stage() {
   var pointers = gestures.Pointers.new()
@@ -39,12 +43,17 @@ pub view Stage() {
       on.wheel.prevent={viewport.follow(gestures.wheel(event, always_zooms: true))}
       on.keydown.enter={inspector.pick_middle()}
       on.keydown={
-        motion = gestures.key(event, F64(viewport.lens.width), F64(viewport.lens.height)) else return
+        motion =
+          gestures.key(event, F64(viewport.lens.width), F64(viewport.lens.height)) else return
         event.prevent_default()
         viewport.follow(motion)
       }
     ></canvas>
-    <Buttons can_zoom_in={viewport.scale < viewport.closest} can_zoom_out={viewport.scale > 1.0} on.zoom={viewport.zoom_by(value)}/>
+    <Buttons
+      can_zoom_in={viewport.scale < viewport.closest}
+      can_zoom_out={viewport.scale > 1.0}
+      on.zoom={viewport.zoom_by(value)}
+    />
   </div>
 }
 

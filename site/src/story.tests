@@ -18,7 +18,7 @@ test "the main button leads from the pour to the stare, and on to another gong" 
   tab.click("Let the smith tune it")
   expect tab.has_text(role(:status), "straight at you")
   tab.click("Pour another gong")
-  expect tab.value("Blow") == "0" and tab.value("Gong number") != "1"
+  expect tab.value("Blow") == "0" and tab.value("Gong number") != "7"
 }
 
 test "moving the sieve by hand stops it sliding by itself" {

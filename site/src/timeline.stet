@@ -41,7 +41,9 @@ pub view Timeline() {
       <svg viewBox="0 0 {blow_count} {strip_height}" preserveAspectRatio="none" aria-hidden="true">
         <path class="landed" d={bars(0, forge.struck)}/>
         <path class="to-come" d={bars(forge.struck, blow_count)}/>
-        for number in inspector.movers { <line class="lit" x1={number} x2={number} y1="0" y2={strip_height}/> }
+        for number in inspector.movers {
+          <line class="lit" x1={number} x2={number} y1="0" y2={strip_height}/>
+        }
       </svg>
       <input
         type="range"

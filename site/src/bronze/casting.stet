@@ -6,13 +6,13 @@ import ./shape { Probe, Shape }
 
 // How wide each overtone's band of modes is, and how far it swings when the gong is struck.
 table spread_and_loudness(overtone: Overtone) -> (F64, F64) {
-  :cheeks => (4.5, 1.0)
-  :mouth  => (8.5, 1.0)
+  :cheeks => (4.0, 1.2)
+  :mouth  => (11.0, 0.9)
   :eyes   => (8.0, 0.8)
   :lids   => (8.0, 0.66)
   :nose   => (10.0, 0.7)
-  :brows  => (7.0, 0.6)
-  :lace   => (2.0, 0.64)
+  :brows  => (8.0, 0.52)
+  :lace   => (2.0, 0.66)
 }
 
 // An overtone's pair of tones, kept as their sum and their difference.
@@ -35,8 +35,10 @@ pub fn cast(seed: Int) -> List<Pair> {
 
 fn shape_of(disc: Disc, mould: Mould, overtone: Overtone, swing: Swing) -> Shape {
   (spread, loudness) = spread_and_loudness(overtone)
+  temper = mould.temper(overtone)
 
   // A plate's pitch goes as the square of its wavenumber.
-  band = Band { middle: (48.0 * F64(overtone.harmonic)).sqrt(), spread }
-  disc.tone(band, mould.flaws(overtone, swing), mould.knot_at(swing), loudness)
+  wavenumber = (48.0 * F64(overtone.harmonic)).sqrt()
+  band = Band { middle: wavenumber / temper.coarseness, spread: spread / temper.springiness }
+  disc.tone(band, mould.flaws(overtone, swing), mould.knot_at(swing), loudness * temper.looseness)
 }

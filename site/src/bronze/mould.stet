@@ -32,6 +32,20 @@ pub fn Mould.knot_at(self, swing: Swing) -> Point {
   if swing == :together { @knot } else { @knot.plus(@glance) }
 }
 
+// Each is about 1. Where the bronze is coarse the waves are longer, where it's springy they ripple
+// further from their flaws, and where it's loose they swing wider.
+pub data Temper { coarseness: F64, springiness: F64, looseness: F64 }
+
+pub fn Mould.temper(self, overtone: Overtone) -> Temper {
+  // The eyes and the lids ring in the same patch of bronze.
+  var rng = random.stream(@seed, 50 + Int(if overtone == :lids { Overtone.eyes } else { overtone }))
+  Temper {
+    coarseness: between(edit rng, 0.92, 1.22),
+    springiness: between(edit rng, 0.85, 1.25),
+    looseness: between(edit rng, 0.85, 1.12),
+  }
+}
+
 pub fn Mould.flaws(self, overtone: Overtone, swing: Swing) -> List<Flaw> {
   // Both swings draw the same numbers, so they differ only by the slip.
   var rng = random.stream(@seed, 1 + Int(overtone))
@@ -48,14 +62,14 @@ pub fn Mould.flaws(self, overtone: Overtone, swing: Swing) -> List<Flaw> {
 }
 
 fn nicks(edit rng: Rng, slip: F64) -> List<Flaw> {
-  low = Point.polar(1.0, between(edit rng, 1.8, 2.5) - 0.2 * slip)
+  low = Point.polar(1.0, between(edit rng, 1.5, 2.5) - 0.2 * slip)
   high = Point.polar(1.0, between(edit rng, 0.0, 1.2) + 0.15 * slip)
   [Flaw { at: low, weight: 1.0 }, Flaw { at: high, weight: between(edit rng, 0.3, 1.4) }]
 }
 
 fn low_seam(edit rng: Rng, height: F64, slip: F64) -> List<Flaw> {
-  width = between(edit rng, 0.2, 0.42) * (1.0 - 0.25 * slip)
-  curl = between(edit rng, -0.12, 0.15) * (1.0 - 1.5 * slip)
+  width = between(edit rng, 0.14, 0.44) * (1.0 - 0.25 * slip)
+  curl = between(edit rng, -0.12, 0.19) * (1.0 - 1.5 * slip)
   middle = height - 0.08 * slip
   seam(Point { x: 0.0, y: middle }, Point { x: width, y: middle + curl }, -curl / 4.0)
 }
@@ -86,8 +100,8 @@ fn puckers(knot: Point, slant: F64) -> List<Flaw> {
 
 fn bubbles(edit rng: Rng, height: F64) -> List<Flaw> {
   y = height + between(edit rng, -0.01, 0.04)
-  beside = Flaw { at: Point { x: between(edit rng, 0.06, 0.12), y }, weight: 1.0 }
-  [beside, Flaw { at: Point { x: 0.0, y }, weight: between(edit rng, -0.7, 0.0) }]
+  beside = Flaw { at: Point { x: between(edit rng, 0.05, 0.14), y }, weight: 1.0 }
+  [beside, Flaw { at: Point { x: 0.0, y }, weight: between(edit rng, -0.7, 0.5) }]
 }
 
 fn pores(edit rng: Rng, slip: F64) -> List<Flaw> {

@@ -30,7 +30,7 @@ pub fn Mix.chosen(self) -> Overtone? {
 
 // An overtone that rings alone gets more of the stroke's energy, which brings out its ripples.
 fn Mix.energy(self) -> F64 {
-  if self is :only(_) { 5.0 } else { 1.0 }
+  if self is :only(_) { 9.0 } else { 1.0 }
 }
 
 // One overtone at each place. `steady` is a² + b², and `beating` is 2ab.

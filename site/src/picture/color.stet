@@ -5,7 +5,7 @@ import ../bronze/tremble { Tremble }
 // How brightly lit a fleck is.
 pub type Shade = u8
 
-const plain_shade = 112.0
+const plain_shade = 120.0
 
 // A sieved fleck is still drawn, but sunk into the dark.
 const sieved_shade: Shade = 14
@@ -15,9 +15,8 @@ const sieved_shade: Shade = 14
 pub fn shade(sieve: Sieve, tremble: Tremble, tremble_above: Tremble) -> Shade {
   if not keeps(sieve, tremble) { return sieved_shade }
   looseness = F64(tremble) / (2.56 * F64(100 - sieve))
-  slope = (F64(tremble_above) - F64(tremble)).clamp(-16.0, 16.0)
-  glint = max(0.0, 1.0 - F64(tremble) / 32.0)
-  carved = 168.0 - 72.0 * looseness * looseness + 3.4 * slope * looseness + 70.0 * glint
+  slope = ((F64(tremble_above) - F64(tremble)) / (F64(tremble) + 14.0)).clamp(-0.17, 0.2)
+  carved = 168.0 - 68.0 * looseness * looseness + 320.0 * slope
   relief = min(F64(sieve) / 50.0, 1.0)
   u8((plain_shade + (carved - plain_shade) * relief).to_int_clamped(0, 255))
 }
@@ -62,7 +61,7 @@ fn along_ramp(ramp: [Int], level: Int, shift: Int) -> F64 {
 }
 
 test "with no sieve, nothing of the face shows" (tremble: u8, above: u8) {
-  expect shade(0, tremble, above) == 112
+  expect shade(0, tremble, above) == 120
 }
 
 test "a fleck in the mask is always far brighter than a sieved one" (

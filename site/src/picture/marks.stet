@@ -41,8 +41,9 @@ pub fn Marks.draw(self, pen: CanvasRenderingContext2D, camera: Camera, density: 
   }
 
   for flash in @flashes {
-    (at, reach) = (flash.blow.at.point(), to_radii(flash.blow.reach()))
-    glow(pen, camera, at, 0.0, reach, 0.6 * flash.brightness)
+    // A ripple runs out to the edge of the dent as it fades.
+    ripple = to_radii(flash.blow.reach()) * (1.0 - 0.8 * flash.brightness * flash.brightness)
+    glow(pen, camera, flash.blow.at.point(), ripple - 0.02, ripple, 0.9 * flash.brightness)
   }
 
   if @spotlight is some(spotlight) { spotlight.draw(pen, camera) }

@@ -2,12 +2,12 @@
 import ../bronze/casting { Pair }
 import ../bronze/overtone { Overtone }
 import ../bronze/point { Point }
+import ../bronze/sieve { Sieve }
 import ../bronze/tremble { Vibration }
 import ../bronze/tuning { Phase }
 import ./color { palette, shade }
 
 pub const side = 72
-const sieve = 60
 const colors = palette(0.0)
 
 // `pixels` says which of the square's pixels are on the gong.
@@ -24,7 +24,7 @@ fn place(pixel: Int) -> Point {
 }
 
 // Returns four bytes for each pixel: red, green, blue and opacity.
-pub fn Thumbnails.paint(self, overtone: Overtone, phases: [Phase]) -> List<u8> {
+pub fn Thumbnails.paint(self, overtone: Overtone, phases: [Phase], sieve: Sieve) -> List<u8> {
   var bytes = List.filled(4 * side * side, u8(0))
   for index, tremble in @vibration.trembles(:only(overtone), phases) {
     bytes.store_le32(4 * @pixels[index], colors[shade(sieve, tremble, tremble)] | 0xff000000)
