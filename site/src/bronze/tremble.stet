@@ -48,7 +48,7 @@ fn Layer.new(pair: Pair, probes: [Probe]) -> Layer {
 }
 
 // The gong's vibration at a list of places.
-pub type Vibration { place_count: Size, layers: List<Layer> }
+pub type Vibration { pub readonly place_count: Size, layers: List<Layer> }
 
 pub fn Vibration.new(pairs: [Pair], places: [Point]) -> Vibration {
   probes = places.map(place => Probe(place))

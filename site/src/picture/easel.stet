@@ -26,7 +26,7 @@ pub unique type Easel {
   vibration: Vibration,        // At each pair of twins.
   vibration_above: Vibration,  // Just above each pair, which gives the picture its relief.
 }
-  claim @sheet.flecks.size == 100_000
+  claim @sheet.flecks.size == 100_000 and @vibration.place_count == twin_count
 
 export fn Easel.new(seed: Int, blows: [Blow]) -> Easel {
   (pairs, homes) = (cast(seed), pour())
@@ -39,6 +39,8 @@ export fn Easel.new(seed: Int, blows: [Blow]) -> Easel {
 }
 
 export fn Easel.paint(edit self, scene: Scene) -> Picture {
+  claim result.count.kept + result.count.sieved == 100_000
+
   @sheet.go_to(scene.struck)
   trembles = @vibration.trembles(scene.mix, scene.phases)
   trembles_above = @vibration_above.trembles(scene.mix, scene.phases)

@@ -1,0 +1,43 @@
+import ../bronze/overtone { Overtone }
+import ../bronze/smith { plan_blows }
+import ../bronze/tuning { phase }
+
+const side = 300
+
+fn scene_at(blows: [Blow], struck: Size, rung_ms: Size) -> Scene {
+  Scene {
+    camera: Camera { width: side, height: side, middle_x: 150.0, middle_y: 150.0, radius: 140.0 },
+    struck,
+    phases: Overtone.all.map(overtone => phase(blows, struck, overtone, rung_ms)),
+    mix: :all,
+    sieve: 67,
+    heat: 0.0,
+  }
+}
+
+test "a blow's picture is the same to the last pixel, whatever was painted before it" {
+  blows = plan_blows(cast(4), 4)
+  var easel = Easel(4, blows)
+  first = easel.paint(scene_at(blows, 40, 0))
+  for elsewhere in [364, 0, 41] {
+    expect easel.paint(scene_at(blows, elsewhere, 777)) != first
+    expect easel.paint(scene_at(blows, 40, 0)) == first
+  }
+}
+
+test "the mask is mirrored, and covers as much of the disc as its count says" {
+  blows = plan_blows(cast(4), 4)
+  var easel = Easel(4, blows)
+  picture = easel.paint(scene_at(blows, 11, 300))
+  is_lit = List.filled_by(side * side, pixel => picture.pixels[4 * pixel] > 70)
+  var lit = 0.0, lit_on_both_sides = 0.0
+  for pixel in 0..side * side {
+    if not is_lit[pixel] { continue }
+    lit += 1.0
+    if is_lit[pixel / side * side + side - 1 - pixel % side] { lit_on_both_sides += 1.0 }
+  }
+
+  // Twins are cut and tinted differently, so the very edges of the mask don't match.
+  expect lit_on_both_sides / lit > 0.97
+  expect (lit / (3.1416 * 140.0 * 140.0)).is_near(F64(picture.count.kept) / 100_000.0, 0.02)
+}
