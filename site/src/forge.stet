@@ -18,6 +18,9 @@ pub var now = poured
 pub var pace = Pace.ringing
 pub var mix = Mix.all
 
+// How often `now` has been set, rather than left to run.
+pub var jumps = 0
+
 pub live pairs = cast(@seed)
 pub live blows = plan_blows(@pairs, @seed)
 pub live struck = @now.struck
@@ -30,6 +33,7 @@ fn seed_in_address() -> Seed? { Seed.of(try router.query("gong")?.to_int()) }
 pub fn pour(new_seed: Seed) {
   @seed = new_seed
   @now = poured
+  @jumps += 1
   @pace = :ringing
   @mix = :all
   router.replace("?gong={new_seed}")
@@ -40,6 +44,7 @@ pub fn pour_another() { pour((@seed + Random.below(last_seed - 1)) % last_seed +
 // The gong rings afresh from that blow, so it looks just as it did when the blow first landed.
 pub fn go_to(blow: Struck) {
   @now = Instant { struck: blow }
+  @jumps += 1
   if @pace == :hammering { @pace = :ringing }
 }
 

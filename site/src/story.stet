@@ -1,6 +1,7 @@
 // A few words on what's happening, and the one thing to do next.
 import ./bronze/smith { blow_count }
 import ./forge
+import ./listening { Listen }
 import ./sifting
 
 type Chapter = hot | plain | bare | sour | slowing | almost_still | still
@@ -67,5 +68,6 @@ pub view Story() {
     >
       {@next_step.label}
     </button>
+    <Listen/>
   </section>
 }

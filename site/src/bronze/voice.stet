@@ -1,0 +1,68 @@
+// The sound of the gong, made from the same tones and phases as its picture.
+import math { tau }
+import ./overtone { Overtone }
+import ./tuning { Phase, whole_beat }
+
+// What one overtone should be doing now. Its beat is in millihertz.
+pub data Cue { beat: Int, phase: Phase, is_heard: Bool }
+
+// `lead` is how many cycles the sharp tone is ahead of the true one. A sudden change would click,
+// so `lag` hides a jump in that and dies away, and `volume` eases toward `wanted_volume`.
+type Partial {
+  beat: F64 = 0.0,
+  lead: F64 = 0.0,
+  lag: F64 = 0.0,
+  volume: F64 = 0.0,
+  wanted_volume: F64 = 0.0,
+}
+
+// `knock` is how loud the hammer's own ring still is.
+pub type Voice {
+  sample_seconds: F64,
+  seconds: F64 = 0.0,
+  knock: F64 = 0.0,
+  partials: List<Partial>,
+}
+
+pub fn Voice.new(samples_a_second: F64) -> Voice {
+  Voice { sample_seconds: 1.0 / samples_a_second, partials: Overtone.all.map(_ => Partial {}) }
+}
+
+// `cues` has one for each overtone.
+pub fn Voice.follow(edit self, cues: [Cue]) {
+  for overtone in Overtone.all {
+    cue = cues[Int(overtone)]
+    edit partial = @partials[Int(overtone)]
+    lead = F64(cue.phase) / F64(whole_beat)
+    partial.lag = (partial.lead + partial.lag - lead + 0.5).floor_mod(1.0) - 0.5
+    partial.lead = lead
+    partial.beat = F64(cue.beat) / 1_000.0
+    partial.wanted_volume = if cue.is_heard { 0.25 / F64(overtone.harmonic) } else { 0.0 }
+  }
+}
+
+// `force` is a percentage.
+pub fn Voice.strike(edit self, force: Int) { @knock = max(@knock, 0.002 * F64(force)) }
+
+pub fn Voice.fill(edit self, edit samples: [F32]) {
+  for edit sample in samples { sample = F32(@next_sample()) }
+}
+
+fn Voice.next_sample(edit self) -> F64 {
+  // Every pitch here is a whole number of hertz, so the clock can start over each second.
+  @seconds = (@seconds + @sample_seconds).floor_mod(1.0)
+  ease = 40.0 * @sample_seconds
+  @knock -= @knock * ease
+  var height = @knock * (tau * 1_523.0 * @seconds).sin() * (tau * 587.0 * @seconds).sin()
+  for overtone in Overtone.all {
+    edit partial = @partials[Int(overtone)]
+    partial.lead += partial.beat * @sample_seconds
+    partial.lag -= partial.lag * ease
+    partial.volume += (partial.wanted_volume - partial.volume) * ease
+    cycles = F64(overtone.pitch()) / 1_000.0 * @seconds
+    sharp_cycles = cycles + partial.lead + partial.lag
+    height += partial.volume * ((tau * cycles).sin() + (tau * sharp_cycles).sin())
+  }
+
+  height
+}

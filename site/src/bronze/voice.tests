@@ -1,0 +1,30 @@
+// The loudest sample in each tenth of a second.
+fn loudness(edit voice: Voice, tenths: Size) -> List<F32> {
+  List.filled_by(tenths, _ => {
+    var samples = List.filled(800, F32(0.0))
+    voice.fill(edit samples)
+    samples.map(sample => sample.abs()).max() else panic("there are samples")
+  })
+}
+
+test "an overtone falls silent just when its tones swing against each other" {
+  var voice = Voice(8_000.0)
+  voice.follow(Overtone.all.map(overtone => Cue {
+    beat: 500,
+    phase: 225_000,
+    is_heard: overtone == :mouth,
+  }))
+
+  // From 0.225 of a two-second beat, the halfway points come after 0.55 and 2.55 seconds.
+  heard = loudness(edit voice, 30)
+  expect List.filled_by(30, tenth => tenth).filter(tenth => heard[tenth] < 0.008) == [5, 25]
+  expect heard[15] > 0.06
+}
+
+test "the hardest blow on the whole chord doesn't clip" {
+  var voice = Voice(8_000.0)
+  voice.follow(Overtone.all.map(_ => Cue { beat: 0, phase: 0, is_heard: true }))
+  ringing = loudness(edit voice, 3)[2]
+  voice.strike(100)
+  expect ringing < loudness(edit voice, 1)[0] < 1.0
+}
