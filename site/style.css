@@ -23,7 +23,7 @@ main {
   min-height: 34rem;
 }
 
-.stage { grid-area: stage }
+.stage { grid-area: stage; position: relative; overflow: hidden }
 .timeline { grid-area: timeline; padding: 0.25rem 1.25rem 1rem }
 .left { grid-area: left }
 .right { grid-area: right }
@@ -51,8 +51,9 @@ h2, h2 label {
 
 .hint { color: var(--faint); font-size: 0.8rem; line-height: 1.4 }
 
-.story p { min-height: 7.2em; font: 1.06rem/1.42 var(--font-heading) }
+.story p { min-height: 5.7em; font: 1.06rem/1.42 var(--font-heading) }
 
+.about { align-self: start; margin-top: auto; font-size: 0.8rem }
 .foundry { margin-top: auto }
 .foundry form { display: flex; flex-direction: row; flex-wrap: wrap; gap: 0.4rem }
 .foundry input { width: 4.2rem; text-align: center }
@@ -65,5 +66,16 @@ h2, h2 label {
   .story { order: -2 }
   .story p { min-height: 4.3em }
   .timeline { order: -1; padding: 0 }
-  .stage { order: -3; height: min(100vw, 66svh); margin: -0.75rem -1rem }
+
+  /* The gong stays in sight while the controls scroll under it. */
+  .stage {
+    position: sticky;
+    top: 0;
+    z-index: 1;
+    order: -3;
+    height: min(92vw, 48svh);
+    margin: -0.75rem -1rem;
+  }
+
+  :root { scroll-padding-top: min(92vw, 48svh) }
 }

@@ -1,4 +1,5 @@
 import site
+import ./about { About }
 import ./foundry { Foundry }
 import ./inspector { Inspector }
 import ./layers { Layers }
@@ -16,6 +17,7 @@ view Page() {
       <Story/>
       <SieveControl/>
       <Inspector/>
+      <About/>
     </div>
     <Stage/>
     <Timeline/>

@@ -1,4 +1,3 @@
-.stage { position: relative; overflow: hidden }
 canvas { position: absolute; inset: 0; width: 100%; height: 100% }
 
 /* A finger can scroll the page past the gong, until there's somewhere to drag the gong to. */
