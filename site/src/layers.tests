@@ -26,9 +26,9 @@ test "an overtone shows its own layer alone, and the rest of the face does witho
   wait(500ms)
   expect eye_and_mouth(tab) == (true, true)
   choose(tab, css(".layer", showing: "Mouth"))
-  expect eye_and_mouth(tab) == (false, true)
+  expect eye_and_mouth(tab) == (false, true) and tab.has_text(css(".story"), "rings alone")
   choose(tab, "The rest")
-  expect eye_and_mouth(tab) == (true, false)
+  expect eye_and_mouth(tab) == (true, false) and tab.has_text(css(".story"), "peeled away")
   choose(tab, css(".layer", showing: "Mouth"))
   expect eye_and_mouth(tab) == (true, true)
   expect tab.texts(css(".layer .beat")) == List.filled(7, Text("in tune"))
@@ -76,9 +76,24 @@ test "a lone overtone's mask repeats at just the difference between the tones th
   }
 }
 
-test "choosing a layer of a plain disc brings in the sieve" {
+// Of the first six rows, those whose thumbnail has a hole low in the middle. The lace is all holes.
+fn thumbnails_with_a_mouth(tab: BrowserTab) -> List<Int> {
+  [1, 2, 3, 4, 5, 6].filter(row => {
+    target = css(".layers li:nth-child({row}) canvas")
+    size = tab.bounding_box(target).width
+    tab.color_at(
+      target,
+      size / 2.0,
+      size * (1.0 - Mould(7).flaws(:mouth, :together)[0].at.y) / 2.0,
+    ).r < 70
+  })
+}
+
+test "choosing a layer of a plain disc brings in the sieve, for the thumbnails too" {
   tab = open_gong()
+  slide(tab, "Blow", 364)
+  expect thumbnails_with_a_mouth(tab) == []
   choose(tab, css(".layer", showing: "Lace"))
   wait(3s)
-  expect counts(tab)[1] > 0
+  expect counts(tab)[1] > 0 and thumbnails_with_a_mouth(tab) == [2]
 }

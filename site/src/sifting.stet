@@ -10,14 +10,15 @@ var counted = Tally { kept: fleck_count, sieved: 0 }
 
 pub fn report(count: Tally) { @counted = count }
 
-// Slides the sieve from open to where the mask shows, quickly at first and then slowly.
+// Slides the sieve to where the mask shows, quickly at first and then slowly.
 pub action sift() {
   skip if running
 
+  gap = F64(@setting - revealing)
   start = await Window.next_frame()
-  while @setting < revealing {
+  while @setting != revealing {
     left = max(0.0, 1.0 - (await Window.next_frame() - start) / 3_000.0)
-    @setting = (F64(revealing) * (1.0 - left * left)).ceil().to_int_clamped(0, revealing)
+    @setting = revealing + (gap * left * left).to_int_clamped()
   }
 }
 

@@ -4,33 +4,40 @@ import ./forge
 import ./listening { Listen }
 import ./sifting
 
-type Chapter = hot | plain | bare | sour | slowing | almost_still | still
+type Chapter = hot | plain | coarse | bare | layer | peeled | sour | slowing | almost_still | still
 
-live reached: Chapter = if sifting.setting == 0 {
-  if forge.heat > 0.0 { :hot } else { :plain }
-} else if sifting.setting > 85 {
-  :bare
-} else {
-  after_blow(forge.struck)
-}
+live reached = current_chapter()
 
-fn after_blow(struck: Int) -> Chapter {
-  if struck == 0 { return :sour }
-  if struck == blow_count { return :still }
-  if struck < blow_count * 3 / 4 { :slowing } else { :almost_still }
+fn current_chapter() -> Chapter {
+  if sifting.setting == 0 {
+    return if forge.heat > 0.0 { :hot } else { :plain }
+  }
+
+  if sifting.setting < 40 { return :coarse }
+  if forge.mix is :only(_) { return :layer }
+  if sifting.setting > 80 { return :bare }
+  if forge.mix is :without(_) { return :peeled }
+  if forge.struck == 0 { return :sour }
+  if forge.struck == blow_count { return :still }
+  if forge.struck < blow_count * 3 / 4 { :slowing } else { :almost_still }
 }
 
 table words(chapter: Chapter) -> Str {
   :hot          => "A hundred thousand flecks of bronze, still glowing from the pour. The note is sour, and something in it is moving."
   :plain        => "It looks like a plain brown disc. But as it rings, some of its flecks tremble far more than the rest."
   :bare         => "Hardly a fleck is still enough for so fine a sieve. Slide it back, and they'll all return."
+  :coarse       => "The wildest flecks are the first to go. A finer sieve will show what the rest are hiding."
+  :layer        => "One overtone rings alone, and shakes just its own layer of the face loose."
+  :peeled       => "One overtone is damped. This is the face with that layer peeled away."
   :sour         => "The flecks that hold on make a face. It crawls and chews exactly as fast as the gong's tones beat against each other."
   :slowing      => "Each blow brings two clashing tones a little closer. The beating slows, and so does the struggle."
   :almost_still => "Only light taps now. It can hardly move."
   :still        => "The last blow has landed, and nothing is left to beat. It's looking straight at you."
 }
 
-live next_step = if sifting.setting == 0 {
+live next_step = if @reached == :bare {
+  Step.loosen
+} else if @reached is :hot | :plain | :coarse {
   Step.sieve
 } else if forge.pace == :hammering {
   Step.rest
@@ -42,6 +49,7 @@ live next_step = if sifting.setting == 0 {
 
 table Step | label: Str {
   sieve    | "Sieve out the trembling"
+  loosen   | "Loosen the sieve"
   tune     | "Let the smith tune it"
   rest     | "Stay the smith's hand"
   pour     | "Pour another gong"
@@ -49,7 +57,7 @@ table Step | label: Str {
 
 fn take_next_step() {
   match @next_step {
-    :sieve => sifting.sift()
+    :sieve | :loosen => sifting.sift()
     :tune => forge.hammer()
     :rest => forge.rest()
     :pour => forge.pour_another()

@@ -29,3 +29,17 @@ test "moving the sieve by hand stops it sliding by itself" {
   wait(1s)
   expect tab.value("Sieve") == "10"
 }
+
+test "a sieve that's too coarse or too fine for a face says so, and the button puts it right" {
+  tab = open_gong()
+  tab.click("Freeze")
+  (setting, said, button) = each(
+    (20, "A finer sieve", "Sieve out the trembling"),
+    (95, "Hardly a fleck", "Loosen the sieve"),
+  )
+  slide(tab, "Sieve", setting)
+  expect tab.has_text(role(:status), said)
+  tab.click(button)
+  wait(3_500ms)
+  expect tab.value("Sieve") == "67"
+}

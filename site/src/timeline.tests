@@ -63,3 +63,15 @@ test "grabbing the strip stops the smith, and dragging it follows the pointer" {
   wait(1s)
   expect tab.texts(css(".count")) == ["Blow 182 of 364"]
 }
+
+test "the strip has a gold bar for each blow that has landed, and names the quickest beat" {
+  tab = open_gong()
+  slide(tab, "Blow", 2)
+  expect (tab.attribute(css("path.landed"), "d") else "").starts_with("M1 40v-40.0M2 40v-39.")
+  expect (tab.attribute(css("path.to-come"), "d") else "").starts_with("M3 ")
+  expect (tab.attribute(css("path.to-come"), "d") else "").ends_with("M364 40v-3.0")
+
+  // These all have one digit before the point, so they sort as their numbers do.
+  quickest = tab.texts(css(".layer .beat")).sorted()[0]
+  expect tab.texts(css(".verdict")) == ["The sourest overtone {quickest}"]
+}
