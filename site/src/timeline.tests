@@ -75,3 +75,15 @@ test "the strip has a gold bar for each blow that has landed, and names the quic
   quickest = tab.texts(css(".layer .beat")).sorted()[0]
   expect tab.texts(css(".verdict")) == ["The sourest overtone {quickest}"]
 }
+
+test "the blows dent even a plain disc, and going back smooths it again" {
+  tab = open_gong()
+  slide(tab, "Blow", 1)
+  slide(tab, "Blow", 0)
+  smooth = glimpse(tab)
+  slide(tab, "Blow", 200)
+  wait(500ms)
+  expect glimpse(tab) != smooth
+  slide(tab, "Blow", 0)
+  expect glimpse(tab) == smooth
+}

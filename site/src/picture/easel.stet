@@ -40,6 +40,7 @@ export fn Easel.new(seed: Int, blows: [Blow]) -> Easel {
 
 export fn Easel.paint(edit self, scene: Scene) -> Picture {
   claim result.count.kept + result.count.sieved == 100_000
+  claim @sheet.struck == scene.struck
 
   @sheet.go_to(scene.struck)
   trembles = @vibration.trembles(scene.mix, scene.phases)
