@@ -29,7 +29,7 @@ table words(chapter: Chapter) -> Str {
   :coarse       => "The wildest flecks are the first to go. A finer sieve will show what the rest are hiding."
   :layer        => "One overtone rings alone, and shakes just its own layer of the face loose."
   :peeled       => "One overtone is damped. This is the face with that layer peeled away."
-  :sour         => "The flecks that hold on make a face. It crawls and chews exactly as fast as the gong's tones beat against each other."
+  :sour         => "The flecks that hold on make a face. It crawls and chews exactly as fast as the clashing tones beat."
   :slowing      => "Each blow brings two clashing tones a little closer. The beating slows, and so does the struggle."
   :almost_still => "Only light taps now. It can hardly move."
   :still        => "The last blow has landed, and nothing is left to beat. It's looking straight at you."

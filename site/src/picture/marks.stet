@@ -10,6 +10,8 @@ import ./paper { corners, fleck_reach }
 
 const flash_ms = 400
 
+type Pixel = (F64, F64)
+
 // A blow that has just landed. Its brightness fades from 1 to 0.
 pub data Flash { blow: Blow, brightness: F64 }
 
@@ -75,7 +77,12 @@ fn Spotlight.draw(self, pen: CanvasRenderingContext2D, camera: Camera) {
   pen.fill_style = night(0.18)
   pen.fill_rect(0, 0, camera.width, camera.height)
   for lit in @blows { draw_dent(pen, camera, lit, @at) }
-  for index, lit in @blows { draw_number(pen, label_place(camera, lit, @at, index), lit) }
+  var taken: List<Pixel> = [camera.pixel_of(@at)]
+  for lit in @blows {
+    place = label_place(camera, lit, @at, taken)
+    draw_number(pen, place, lit)
+    taken.push(place)
+  }
 
   trace_path(pen, camera, corners(@cut).map(corner => corner.plus(@at)))
   pen.fill_style = verdigris(1.0)
@@ -110,17 +117,23 @@ fn draw_dent(pen: CanvasRenderingContext2D, camera: Camera, lit: LitBlow, fleck:
   pen.stroke()
 }
 
-// A number goes where its blow landed, or slides along the ray to stay in sight. Neighbors slide to
-// different distances, so that they're less likely to cover each other.
-fn label_place(camera: Camera, lit: LitBlow, fleck: Point, index: Int) -> (F64, F64) {
+// A number goes where its blow landed, but slides in along the ray to stay in sight and to keep off
+// the others.
+fn label_place(camera: Camera, lit: LitBlow, fleck: Point, taken: [Pixel]) -> Pixel {
   (x, y) = camera.pixel_of(fleck)
   (far_x, far_y) = camera.pixel_of(lit.blow.at.point())
-  longest = F64(min(camera.width, camera.height)) * (0.45 - 0.045 * F64(index % 5))
-  share = min(1.0, longest / (far_x - x).hypot(far_y - y))
-  (x + (far_x - x) * share, y + (far_y - y) * share)
+  in_sight = min(1.0, 0.44 * F64(min(camera.width, camera.height)) / (far_x - x).hypot(far_y - y))
+  places = List.filled_by(12, step => {
+    share = in_sight * (1.0 - 0.05 * F64(step))
+    (x + (far_x - x) * share, y + (far_y - y) * share)
+  })
+
+  places.first_where(place => taken.all(other => are_apart(place, other))) else places[0]
 }
 
-fn draw_number(pen: CanvasRenderingContext2D, place: (F64, F64), lit: LitBlow) {
+fn are_apart(a: Pixel, b: Pixel) -> Bool { (a.0 - b.0).abs() > 31.0 or (a.1 - b.1).abs() > 19.0 }
+
+fn draw_number(pen: CanvasRenderingContext2D, place: Pixel, lit: LitBlow) {
   pen.begin_path()
   pen.round_rect(place.0 - 15.0, place.1 - 9.0, 30, 18, 9)
   pen.fill_style = if lit.has_landed { verdigris(1.0) } else { night(0.85) }
@@ -142,7 +155,7 @@ fn trace_path(pen: CanvasRenderingContext2D, camera: Camera, points: [Point]) {
   }
 }
 
-fn circle(pen: CanvasRenderingContext2D, middle: (F64, F64), radius: F64) {
+fn circle(pen: CanvasRenderingContext2D, middle: Pixel, radius: F64) {
   pen.begin_path()
   pen.arc(middle.0, middle.1, radius, 0, tau)
 }
