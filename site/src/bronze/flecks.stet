@@ -53,15 +53,22 @@ pub fn hammered(home: Spot, blows: [Blow]) -> Fleck {
   Fleck { home, across, up: blows.sum(blow => blow.push(home).1) }
 }
 
+// Whether the fleck is somewhere else after this blow than it was before.
+spec fn moves(home: Spot, blows: [Blow], number: Int) -> Bool {
+  1 <= number <= blows.size and drift(home, blows[..number]) != drift(home, blows[..number - 1])
+}
+
 // The numbers of the blows that move a fleck, counting from 1.
 pub fn blows_that_move(home: Spot, blows: [Blow]) -> List<Int> {
   claim every number in result { 1 <= number <= blows.size }
-  claim every number in 1..=blows.size {
-    result.has(number) == (drift(home, blows[..number]) != drift(home, blows[..number - 1]))
-  }
+  claim every number in 1..=blows.size { result.has(number) == moves(home, blows, number) }
 
   var numbers = List<Int>()
   for index, blow in blows {
+    invariant every number in numbers { 1 <= number <= index }
+    invariant every number in 1..=index { numbers.has(number) == moves(home, blows, number) }
+
+    prove moves(home, blows, index + 1) == (blow.push(home) != (0, 0))
     if blow.push(home) != (0, 0) { numbers.push(index + 1) }
   }
 
