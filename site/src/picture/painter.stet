@@ -31,22 +31,76 @@ const ring_size = 2_500
 
 // Returns four bytes for each pixel: red, green, blue and opacity.
 pub fn paint(camera: Camera, flecks: [Fleck], light: Light) -> List<u8> {
+  proved require flecks.size == 100_000, light.trembles.size == 50_000
+
+  // Every fleck is pasted, with its own cut and where it lies, and nothing else is.
+  claim every twin in 0..50_000 { are_pasted(flecks, twin) }
+  claim if succeeds { Collage.paste.calls.size == 100_000 }
+
   var collage = Collage(camera)
   palettes = ring_palettes(light.heat)
 
   // The sieved flecks go down first, so that the mask lies on top of them.
-  for is_mask in [false, true] {
-    for twin, tremble in light.trembles {
-      if keeps(light.sieve, tremble) != is_mask { continue }
-      lit = shade(light.sieve, tremble, light.trembles_above[twin])
-      for id in 2 * twin..2 * twin + 2 {
-        color = palettes[id / ring_size][tinted(lit, id, flecks[id])]
-        collage.paste(cut_of(id), flecks[id].point(), color)
-      }
-    }
+  paste_layer(edit collage, flecks, light, palettes, is_mask: false)
+  paste_layer(edit collage, flecks, light, palettes, is_mask: true)
+  collage.bytes()
+}
+
+spec fn are_pasted(flecks: [Fleck], twin: Int) -> Bool {
+  is_pasted(flecks, 2 * twin) and is_pasted(flecks, 2 * twin + 1)
+}
+
+spec fn is_pasted(flecks: [Fleck], id: Int) -> Bool {
+  0 <= id < min(flecks.size, fleck_count) and paste_fleck(id: id, fleck: flecks[id]) called
+}
+
+// Pastes either the flecks that the sieve keeps, or the rest.
+fn paste_layer(
+  edit collage: Collage,
+  flecks: [Fleck],
+  light: Light,
+  palettes: [List<Color>],
+  is_mask: Bool,
+) {
+  proved require flecks.size == 100_000, light.trembles.size == 50_000
+  claim every twin, tremble in light.trembles {
+    if keeps(light.sieve, tremble) == is_mask { are_pasted(flecks, twin) }
   }
 
-  collage.bytes()
+  claim if succeeds {
+    Collage.paste.calls.size == 2 * layer_size(light.sieve, light.trembles, is_mask)
+  }
+
+  for twin, tremble in light.trembles {
+    invariant every done in 0..twin {
+      if keeps(light.sieve, light.trembles[done]) == is_mask { are_pasted(flecks, done) }
+    }
+
+    invariant Collage.paste.calls.size
+      == 2 * layer_size(light.sieve, light.trembles[..twin], is_mask)
+
+    if keeps(light.sieve, tremble) != is_mask { continue }
+    lit = shade(light.sieve, tremble, light.trembles_above[twin])
+    paste_fleck(edit collage, 2 * twin, flecks[2 * twin], lit, palettes)
+    paste_fleck(edit collage, 2 * twin + 1, flecks[2 * twin + 1], lit, palettes)
+  }
+}
+
+spec fn layer_size(sieve: Sieve, trembles: [Tremble], is_mask: Bool) -> Int {
+  kept = trembles.count(tremble => keeps(sieve, tremble))
+  if is_mask { kept } else { trembles.size - kept }
+}
+
+fn paste_fleck(
+  edit collage: Collage,
+  id: FleckId,
+  fleck: Fleck,
+  lit: Shade,
+  palettes: [List<Color>],
+) {
+  claim Collage.paste(cut: cut_of(id), point: fleck.point()) called
+
+  collage.paste(cut_of(id), fleck.point(), palettes[id / ring_size][tinted(lit, id, fleck)])
 }
 
 // The lower wall of a dent, which was pushed down, faces the light.
