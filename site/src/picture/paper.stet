@@ -26,8 +26,10 @@ pub data Dab { paper: u16, beneath: u16 }
 // A cut and its shadow at one size, as a square of pixels.
 pub data Stamp { side: Pixels, dabs: List<Dab> }
 
-// `radius` is the gong's, in pixels.
-pub fn Stamp.new(cut: Int, radius: F64) -> Stamp {
+// `gong_radius` is in pixels.
+pub fn Stamp.new(cut: Int, gong_radius: F64) -> Stamp {
+  // A cut that shrank any further could fall between the pixels, and its flecks would be lost.
+  radius = max(gong_radius, 100.0)
   sides = edges(corners(cut))
   reach = fleck_reach * radius
   lift = 0.12 * reach
@@ -89,4 +91,12 @@ test "a stamp is paper in the middle and clear all round its border, and never o
   }
 
   expect stamp.dabs.all(dab => dab.paper + dab.beneath <= 256)
+}
+
+test "every cut has paper to show, however small the gong is drawn" {
+  for radius in 0..=250 {
+    for cut in 0..cut_count {
+      expect Stamp(cut, F64(radius)).dabs.any(dab => dab.paper >= 32)
+    }
+  }
 }
