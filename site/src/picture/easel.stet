@@ -29,6 +29,8 @@ pub unique type Easel {
   claim @sheet.flecks.size == 100_000 and @vibration.place_count == twin_count
 
 export fn Easel.new(seed: Int, blows: [Blow]) -> Easel {
+  claim result.sheet.homes == pour() and result.sheet.blows == blows
+
   (pairs, homes) = (cast(seed), pour())
   places = List.filled_by(twin_count, twin => homes[2 * twin].point())
   Easel {
@@ -41,10 +43,37 @@ export fn Easel.new(seed: Int, blows: [Blow]) -> Easel {
 export fn Easel.paint(edit self, scene: Scene) -> Picture {
   claim result.count.kept + result.count.sieved == 100_000
   claim @sheet.struck == scene.struck
+  claim @sheet.homes == old @sheet.homes and @sheet.blows == old @sheet.blows
+
+  // The pixels are the painter's, of all those flecks.
+  claim any painter.paint(_, flecks, _) returned pixels {
+    flecks == @sheet.flecks and pixels == result.pixels
+  }
 
   @sheet.go_to(scene.struck)
   trembles = @vibration.trembles(scene.mix, scene.phases)
   trembles_above = @vibration_above.trembles(scene.mix, scene.phases)
   light = Light { sieve: scene.sieve, trembles, trembles_above, heat: scene.heat }
   Picture { pixels: paint(scene.camera, @sheet.flecks, light), count: tally(scene.sieve, trembles) }
+}
+
+// Nothing calls this. It proves that a scene's picture is the same to the last pixel, whatever has
+// been painted since.
+pub fn paints_a_scene_the_same_again(edit easel: Easel, scene: Scene, between: [Scene]) -> Bool {
+  claim result
+
+  first = easel.paint(scene)
+  spec flecks = easel.sheet.flecks
+  for other in between {
+    invariant easel.sheet.homes == old easel.sheet.homes
+      and easel.sheet.blows == old easel.sheet.blows
+    invariant identical(easel, Easel { ..old easel, sheet: easel.sheet })
+
+    _ = easel.paint(other)
+  }
+
+  again = easel.paint(scene)
+  prove every id in 0..flecks.size { easel.sheet.flecks[id] == flecks[id] }
+  prove easel.sheet.flecks == flecks
+  again == first
 }
