@@ -17,6 +17,12 @@ pub fn Blow.reach(self) -> Microns { 36_000 + 240 * @force }
 // How far this blow moves the fleck that was poured at `home`, across and up, in microns. The
 // bronze spreads away from the hammer, less and less toward the edge of the dent.
 pub fn Blow.push(self, home: Spot) -> (Int, Int) {
+  // Nothing outside the dent moves, and nothing is drawn toward the hammer.
+  spec x = home.x - @at.x
+  spec y = home.y - @at.y
+  claim if x * x + y * y >= @reach() * @reach() { result == (0, 0) }
+  claim result.0 * x >= 0 and result.1 * y >= 0
+
   (across, up, reach) = (home.x - @at.x, home.y - @at.y, @reach())
   room = reach * reach - across * across - up * up
   if room <= 0 { return (0, 0) }

@@ -40,15 +40,18 @@ test "the tremble is what playing the tones themselves gives" {
 }
 
 test "an overtone that's left out has no say" {
-  vibration = Vibration(cast(3), places)
+  spiral = List.filled_by(100, step => Point.polar(0.01 * F64(step), 2.4 * F64(step)))
+  vibration = Vibration(cast(3), places + spiral)
   at_rest: List<Phase> = [0, 0, 0, 0, 0, 0, 0]
-  mouth_moved: List<Phase> = [0, 500_000, 0, 0, 0, 0, 0]
-  others_moved: List<Phase> = [500_000, 0, 500_000, 500_000, 500_000, 500_000, 500_000]
-  for (mix, unheard, heard) in [
-    (Mix.only(:mouth), others_moved, mouth_moved),
-    (Mix.without(:mouth), mouth_moved, others_moved),
-  ] {
-    expect vibration.trembles(mix, unheard) == vibration.trembles(mix, at_rest)
-    expect vibration.trembles(mix, heard) != vibration.trembles(mix, at_rest)
+  for overtone in Overtone.all {
+    it_moved = Overtone.all.map(other => Phase(if other == overtone { 500_000 } else { 0 }))
+    others_moved = it_moved.map(moved => Phase(500_000 - moved))
+    for (mix, unheard, heard) in [
+      (Mix.only(overtone), others_moved, it_moved),
+      (Mix.without(overtone), it_moved, others_moved),
+    ] {
+      expect vibration.trembles(mix, unheard) == vibration.trembles(mix, at_rest)
+      expect vibration.trembles(mix, heard) != vibration.trembles(mix, at_rest)
+    }
   }
 }

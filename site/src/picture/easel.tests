@@ -1,3 +1,4 @@
+import ../bronze/flecks { hammered }
 import ../bronze/overtone { Overtone }
 import ../bronze/smith { plan_blows }
 import ../bronze/tuning { phase }
@@ -40,4 +41,34 @@ test "the mask is mirrored, and covers as much of the disc as its count says" {
   // Twins are cut and tinted differently, so the very edges of the mask don't match.
   expect lit_on_both_sides / lit > 0.97
   expect (lit / (3.1416 * 140.0 * 140.0)).is_near(F64(picture.count.kept) / 100_000.0, 0.02)
+}
+
+test "on both sides of the gong, a fleck is lit or dark by the tremble of its own home" {
+  (pairs, homes) = (cast(4), pour())
+  blows = plan_blows(pairs, 4)
+  sample = List.filled_by(3_030, index => homes[33 * index])
+  vibration = Vibration(pairs, sample.map(home => home.point()))
+  camera = Camera { width: 1_100, height: 1_100, middle_x: 550.0, middle_y: 550.0, radius: 520.0 }
+  var easel = Easel(4, blows)
+  for mix in [Mix.all, :only(:brows)] {
+    scene = Scene { ..scene_at(blows, 200, 300), camera, mix }
+    pixels = easel.paint(scene).pixels
+    var (lit, dark) = (0, 0)
+    for index, tremble in vibration.trembles(mix, scene.phases) {
+      (x, y) = camera.pixel_of(hammered(sample[index], blows[..200]).point())
+      red = pixels[4 * (1_100 * y.to_int_clamped() + x.to_int_clamped())]
+
+      // This sieve keeps trembles of up to 84. A fleck that's only just sieved out may lie under a
+      // neighbor that's kept.
+      if tremble <= 84 {
+        expect red > 40
+        lit += 1
+      } else if tremble > 120 {
+        expect red < 40
+        dark += 1
+      }
+    }
+
+    expect lit > 100 and dark > 100
+  }
 }
