@@ -1,5 +1,5 @@
 import test_tabs { css, wait }
-import ./looking { counts, glimpse, open_gong, slide }
+import ./looking { counts, glimpse, open_gong, slide, wait_for_a_frame }
 
 with test_tabs
 
@@ -32,6 +32,23 @@ test "going back to a blow restores its picture, from either side and after any 
     slide(tab, "Blow", 120)
     expect (glimpse(tab), counts(tab)) == first
   }
+}
+
+test "going back to blow 0 restores the glow of the pour, which cools again" {
+  tab = open_gong()
+  tab.click("Pour")
+  tab.click("Freeze")
+  wait_for_a_frame()
+  poured = glimpse(tab)
+  tab.click("Next blow")
+  wait_for_a_frame()
+  expect poured[0].r > 190 and glimpse(tab)[0].r < 160
+  tab.click("Previous blow")
+  wait_for_a_frame()
+  expect glimpse(tab) == poured
+  tab.click("Freeze")
+  wait(6_500ms)
+  expect glimpse(tab)[0].r < 160
 }
 
 test "the smith hammers, rests, stops at the last blow, and can start over" {
@@ -78,12 +95,11 @@ test "the strip has a gold bar for each blow that has landed, and names the quic
 
 test "the blows dent even a plain disc, and going back smooths it again" {
   tab = open_gong()
-  slide(tab, "Blow", 1)
-  slide(tab, "Blow", 0)
-  smooth = glimpse(tab)
-  slide(tab, "Blow", 200)
-  wait(500ms)
-  expect glimpse(tab) != smooth
-  slide(tab, "Blow", 0)
-  expect glimpse(tab) == smooth
+  [smooth, dented, again] = [1, 200, 1].map(blow => {
+    slide(tab, "Blow", blow)
+    wait(500ms)  // The blow's flash fades.
+    glimpse(tab)
+  }) else panic("there are three")
+
+  expect dented != smooth and again == smooth
 }

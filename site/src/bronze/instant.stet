@@ -7,14 +7,14 @@ const cooling_ms = 6_000
 // How many blows have landed.
 pub type Struck = Int where 0 <= it <= blow_count
 
-// The gong has rung for `rung_ms` since the latest blow, or since it was poured.
-pub data Instant { struck: Struck, rung_ms: Size = 0, is_just_poured: Bool = false }
+// The gong has rung for `rung_ms` since the latest blow, or since it was poured. It holds nothing about how we got here, so that a blow looks the same each time.
+pub data Instant { struck: Struck, rung_ms: Size = 0 }
 
-pub const poured = Instant { struck: 0, is_just_poured: true }
+pub const poured = Instant { struck: 0 }
 
-// From 1 as it's poured, to 0 once it has cooled.
+// From 1 as it's poured, to 0 once it has cooled or been struck.
 pub fn Instant.heat(self) -> F64 {
-  if not @is_just_poured { return 0.0 }
+  if @struck > 0 { return 0.0 }
   F64(max(cooling_ms - @rung_ms, 0)) / F64(cooling_ms)
 }
 
