@@ -5,7 +5,7 @@ import ./bronze/instant { Instant, Struck, poured }
 import ./bronze/overtone { Overtone }
 import ./bronze/smith { blow_count, plan_blows }
 import ./bronze/tremble { Mix }
-import ./bronze/tuning { beat, phase }
+import ./bronze/tuning { beat, ms_per_blow }
 
 // The gong rings on while the smith rests, unless time itself is frozen.
 pub type Pace = ringing | hammering | frozen
@@ -26,7 +26,10 @@ pub live blows = plan_blows(@pairs, @seed)
 pub live struck = @now.struck
 pub live heat = @now.heat()
 pub live beats = Overtone.all.map(overtone => beat(@blows, @struck, overtone))
-pub live phases = Overtone.all.map(overtone => phase(@blows, @now.struck, overtone, @now.rung_ms))
+pub live phases = @now.phases(@blows)
+
+// The proof that the smith works in time starts from this.
+tested claim if @pace == :hammering { @now.rung_ms < ms_per_blow and @now.struck < blow_count }
 
 fn seed_in_address() -> Seed? { Seed.of(try router.query("gong")?.to_int()) }
 
@@ -48,9 +51,9 @@ pub fn go_to(blow: Struck) {
   if @pace == :hammering { @pace = :ringing }
 }
 
-// The smith takes up from the next blow, or starts over if there's none.
 pub fn hammer() {
-  go_to(if @struck == blow_count { 0 } else { @struck + 1 })
+  @now.take_up_hammer()
+  @jumps += 1
   @pace = if @struck < blow_count { :hammering } else { :ringing }
 }
 

@@ -1,13 +1,16 @@
 // A moment in the making of the gong. With the seed and the controls, it decides the whole picture.
+import ./blow { Blow }
+import ./overtone { Overtone }
 import ./smith { blow_count }
-import ./tuning { ms_per_blow }
+import ./tuning { Phase, beat, ms_per_blow, phase, whole_beat }
 
 const cooling_ms = 6_000
 
 // How many blows have landed.
 pub type Struck = Int where 0 <= it <= blow_count
 
-// The gong has rung for `rung_ms` since the latest blow, or since it was poured. It holds nothing about how we got here, so that a blow looks the same each time.
+// The gong has rung for `rung_ms` since the latest blow, or since it was poured. It holds nothing
+// about how we got here, so that a blow looks the same each time.
 pub data Instant { struck: Struck, rung_ms: Size = 0 }
 
 pub const poured = Instant { struck: 0 }
@@ -18,11 +21,36 @@ pub fn Instant.heat(self) -> F64 {
   F64(max(cooling_ms - @rung_ms, 0)) / F64(cooling_ms)
 }
 
+// How far through its beat each overtone is.
+pub fn Instant.phases(self, blows: [Blow]) -> List<Phase> {
+  require blows.size == blow_count
+  claim result.size == 7
+  claim every overtone: Overtone {
+    result[Int(overtone)] == phase(blows, @struck, overtone, @rung_ms)
+  }
+
+  Overtone.all.map(overtone => phase(blows, @struck, overtone, @rung_ms))
+}
+
 // Time passes while the smith rests.
-pub fn Instant.ring(edit self, ms: Size) { @rung_ms += ms }
+pub fn Instant.ring(edit self, ms: Size) {
+  claim @struck == old @struck and @rung_ms == old @rung_ms + ms
+
+  @rung_ms += ms
+}
+
+// The smith takes up his hammer, and lands the next blow at once, or starts over if there's none.
+pub fn Instant.take_up_hammer(edit self) {
+  claim @struck == (old @struck + 1) % 365 and @rung_ms == 0
+
+  self = if @struck == blow_count { poured } else { Instant { struck: @struck + 1 } }
+}
 
 // Time passes while the smith works.
 pub fn Instant.hammer(edit self, ms: Size) {
+  // A rest isn't made up for by a burst of blows.
+  claim if old @rung_ms < ms_per_blow { 0 <= @struck - old @struck <= ms.ceil_div(100) }
+
   // No time is lost between blows, however the frames fall.
   claim @struck * ms_per_blow + @rung_ms == old @struck * ms_per_blow + old @rung_ms + ms
   claim @struck == blow_count or @rung_ms < ms_per_blow
@@ -30,6 +58,55 @@ pub fn Instant.hammer(edit self, ms: Size) {
   rung_ms = @rung_ms + ms
   landed = min(rung_ms / ms_per_blow, blow_count - @struck)
   self = Instant { struck: @struck + landed, rung_ms: rung_ms - landed * ms_per_blow }
+}
+
+// Nothing calls the next three functions. Each takes a step that the page takes, and proves what it
+// does to the phases.
+
+// Whether an overtone's phase is `gained` further on at `to` than at `from`.
+spec fn gains(from: [Phase], to: [Phase], overtone: Overtone, gained: Int) -> Bool {
+  from.size == to.size == 7
+    and to[Int(overtone)] == (from[Int(overtone)] + gained).floor_mod(whole_beat)
+}
+
+// While the smith rests, each overtone moves at just its beat.
+pub fn rests_in_time(
+  edit now: Instant,
+  blows: [Blow],
+  overtone: Overtone,
+  ms: Size,
+) -> ProofOnly<Bool> {
+  require blows.size == blow_count
+  claim result
+
+  (before, speed) = (now.phases(blows), beat(blows, now.struck, overtone))
+  now.ring(ms)
+  after = now.phases(blows)
+  proof_only(gains(before, after, overtone, speed * ms))
+}
+
+// So it does in each millisecond of his work, even one in which a blow lands. A longer frame ends
+// where its milliseconds would, since `hammer` loses no time.
+pub fn works_in_time(edit now: Instant, blows: [Blow], overtone: Overtone) -> ProofOnly<Bool> {
+  require blows.size == blow_count, now.struck == blow_count or now.rung_ms < ms_per_blow
+  claim result
+
+  (before, speed) = (now.phases(blows), beat(blows, now.struck, overtone))
+  now.hammer(1)
+  after = now.phases(blows)
+  proof_only(gains(before, after, overtone, speed))
+}
+
+// A blow has to look the same however long the smith rested before it. So here the phases do jump:
+// they lose what was rung, and gain the 100 ms that come before every blow.
+pub fn drops_the_rest(edit now: Instant, blows: [Blow], overtone: Overtone) -> ProofOnly<Bool> {
+  require blows.size == blow_count, now.struck < blow_count
+  claim result
+
+  (before, speed) = (now.phases(blows), beat(blows, now.struck, overtone))
+  now.take_up_hammer()
+  after = now.phases(blows)
+  proof_only(gains(before, after, overtone, speed * (100 - old now.rung_ms)))
 }
 
 test "the smith lands a blow every 100 ms, and stops at the last" {
