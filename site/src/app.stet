@@ -4,11 +4,14 @@ import ./foundry { Foundry }
 import ./inspector { Inspector }
 import ./layers { Layers }
 import ./sifting { SieveControl }
+import ./speaker { BrowserSpeaker, Speaker }
 import ./stage { Stage }
 import ./story { Story }
 import ./timeline { Timeline }
 
 const config = site.Config { base: "./", wasm: ["site/src/picture/easel"] }
+
+with Speaker = BrowserSpeaker {}
 
 view Page() {
   <main class="dark" on.keydown.escape={inspector.let_go()}>

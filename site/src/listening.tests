@@ -1,11 +1,99 @@
-import test_tabs { wait }
-import ./looking { open_gong }
+import test_tabs { css, wait }
+import ./bronze/casting { cast }
+import ./bronze/instant { Instant }
+import ./bronze/overtone { Overtone }
+import ./bronze/smith { plan_blows }
+import ./bronze/voice { Cue }
+import ./looking { listed_beats, open_gong }
 
-test "the sound is off until it's asked for, and plays through the hammering" with test_tabs {
+with test_tabs
+
+type FakeSpeaker {}
+
+FakeSpeaker is Speaker {
+  fn follow(self, _cues: [Cue], _force: Int) {}
+}
+
+fn latest_cues() -> List<Cue> { Speaker.follow.calls.last()?.args.cues else [] }
+
+fn sounding() -> List<Overtone> {
+  cues = latest_cues()
+  Overtone.all.filter(overtone => cues[Int(overtone)].is_heard)
+}
+
+fn knocks() -> List<Int> {
+  Speaker.follow.calls.map(call => call.args.force).filter(force => force > 0)
+}
+
+test "the sound is off until it's asked for, and plays through the hammering" {
   tab = open_gong()
   tab.click("Hear it ring")
   tab.click("Hammer")
   wait(1s)
   tab.click("Silence it")
   expect tab.is_visible("Hear it ring")
+}
+
+test "Silence it, Freeze and hiding the tab each quiet every overtone, until they're undone"
+    with Speaker = FakeSpeaker {} {
+  tab = open_gong()
+  expect sounding() == []
+  for (button, count) in [
+    ("Hear it ring", 7), ("Freeze", 0), ("Freeze", 7), ("Silence it", 0), ("Freeze", 0),
+    ("Freeze", 0), ("Hear it ring", 7),
+  ] {
+    tab.click(button)
+    expect sounding().size == count
+  }
+
+  tab.hide()
+  expect sounding() == []
+  tab.show()
+  expect sounding().size == 7
+}
+
+test "a chosen overtone is heard alone, or left out, until another gong is poured"
+    with Speaker = FakeSpeaker {} {
+  tab = open_gong()
+  tab.click("Hear it ring")
+  for overtone in Overtone.all {
+    tab.click(css(".layer", showing: overtone.label))
+    expect sounding() == [overtone]
+    tab.click("The rest")
+    expect sounding() == Overtone.all.filter(other => other != overtone)
+  }
+
+  tab.click("Any")
+  expect sounding().size == 7 and latest_cues().map(cue => cue.beat) == listed_beats(tab)
+}
+
+test "the sound takes up the picture's beats and phases after each jump"
+    with Speaker = FakeSpeaker {} {
+  (tab, blows) = (open_gong(), plan_blows(cast(7), 7))
+  tab.click("Pour")
+  for (button, instant) in [
+    ("Hear it ring", Instant { struck: 0, rung_ms: 500 }),
+    ("Pour", Instant { struck: 0 }),
+    ("Next blow", Instant { struck: 1 }),
+    ("Hammer", Instant { struck: 2 }),
+    ("Rest", Instant { struck: 7 }),
+  ] {
+    wait(500ms)
+    tab.click(button)
+    expect latest_cues().map(cue => cue.beat) == listed_beats(tab)
+    expect latest_cues().map(cue => cue.phase) == instant.phases(blows)
+  }
+}
+
+test "a blow knocks as hard as it lands, but not in silence or when it's taken back"
+    with Speaker = FakeSpeaker {} {
+  (tab, blows) = (open_gong(), plan_blows(cast(7), 7))
+  for button in [
+    "Next blow", "Hear it ring", "Next blow", "Next blow", "Previous blow", "Silence it",
+    "Next blow",
+  ] {
+    tab.click(button)
+  }
+
+  expect knocks() == [blows[1].force, blows[2].force]
 }

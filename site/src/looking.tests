@@ -31,6 +31,14 @@ pub fn counts(tab: BrowserTab) -> List<Int> {
   tab.texts(css(".tally dd")).map(text => text.replace(",", "").to_int() else panic("not a count"))
 }
 
+// The gap between each overtone's two listed tones, in millihertz.
+pub fn listed_beats(tab: BrowserTab) -> List<Int> {
+  tab.texts(css(".layer small")).map(text => {
+    tones = text.replace(".", "").split(' ').list().filter_map(word => word.to_int())
+    tones[1] - tones[0]
+  })
+}
+
 // The colors at a spread of places, to tell one picture from another.
 pub fn glimpse(tab: BrowserTab) -> List<TestColor> {
   List.filled_by(24, index => color_of(tab, Point.polar(0.04 * F64(index), 2.4 * F64(index))))

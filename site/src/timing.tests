@@ -8,7 +8,7 @@ import ./bronze/smith { plan_blows }
 import ./bronze/sieve { tally }
 import ./bronze/tremble { Vibration }
 import ./bronze/tuning { Phase }
-import ./looking { counts, open_gong, slide }
+import ./looking { counts, listed_beats, open_gong, slide }
 import ./picture/thumbnail { Thumbnails, side }
 
 with test_tabs
@@ -53,14 +53,6 @@ fn Model.work(edit self, from_ms: Int, to_ms: Int) {
 }
 
 fn Model.phases(self) -> List<Phase> { @leads.map(lead => Phase(lead.floor_mod(1_000_000))) }
-
-// The gap between each overtone's two listed tones, in millihertz.
-fn listed_beats(tab: BrowserTab) -> List<Int> {
-  tab.texts(css(".layer small")).map(text => {
-    tones = text.replace(".", "").split(' ').list().filter_map(word => word.to_int())
-    tones[1] - tones[0]
-  })
-}
 
 // The count of kept flecks is exact, so at an early blow it shows an error of one millisecond.
 fn expect_same(tab: BrowserTab, model: Model) {

@@ -1,10 +1,34 @@
 // The sound of the gong, made from the same tones and phases as its picture.
 import math { tau }
+import ./blow { Blow }
+import ./instant { Instant }
 import ./overtone { Overtone }
-import ./tuning { Phase, whole_beat }
+import ./tremble { Mix }
+import ./tuning { Phase, beat, phase, whole_beat }
 
 // What one overtone should be doing now. Its beat is in millihertz.
 pub data Cue { beat: Int, phase: Phase, is_heard: Bool }
+
+// Returns a cue for each overtone.
+pub fn cues_at(blows: [Blow], now: Instant, mix: Mix, is_on: Bool) -> List<Cue> {
+  require now.struck <= blows.size
+  claim result.size == 7
+
+  // Nothing sounds while it's off. While it's on, just what has been chosen does.
+  claim every overtone: Overtone {
+    result[Int(overtone)].is_heard == match mix {
+      :all => is_on
+      :only(chosen) => is_on and overtone == chosen
+      :without(damped) => is_on and overtone != damped
+    }
+  }
+
+  Overtone.all.map(overtone => Cue {
+    beat: beat(blows, now.struck, overtone),
+    phase: phase(blows, now.struck, overtone, now.rung_ms),
+    is_heard: is_on and mix.has(overtone),
+  })
+}
 
 // `lead` is how many cycles the sharp tone is ahead of the true one. A sudden change would click,
 // so `lag` hides a jump in that and dies away, and `volume` eases toward `wanted_volume`.

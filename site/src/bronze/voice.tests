@@ -28,3 +28,19 @@ test "the hardest blow on the whole chord doesn't clip" {
   voice.strike(100)
   expect ringing < loudness(edit voice, 1)[0] < 1.0
 }
+
+test "each overtone sounds at its own pitch, and dies away once it's no longer heard" {
+  var voice = Voice(8_000.0)
+  for index, hertz in [165, 440, 660, 880, 1_100, 1_320, 2_640] {
+    voice.follow(Overtone.all.map(it => Cue { beat: 0, phase: 0, is_heard: Int(it) == index }))
+    _ = loudness(edit voice, 5)
+    var second = List.filled(8_001, F32(0.0))
+    voice.fill(edit second)
+    rises = List.filled_by(8_000, at => second[at] < 0.001 and second[at + 1] >= 0.001)
+    expect rises.count(is_rise => is_rise) == hertz
+  }
+
+  voice.strike(100)
+  voice.follow(Overtone.all.map(_ => Cue { beat: 0, phase: 0, is_heard: false }))
+  expect loudness(edit voice, 4)[3] < 0.000_01
+}
