@@ -1,6 +1,6 @@
 // Following one fleck, and the blows that move it.
-import ./bronze/flecks { FleckId, blows_that_move, fleck_at, fleck_count, hammered, pour }
-import ./bronze/point { Point, Spot, radius_in_microns }
+import ./bronze/flecks { FleckId, fleck_at, fleck_count, pour }
+import ./bronze/point { Point, radius_in_microns }
 import ./forge
 import ./picture/marks { LitBlow, Spotlight }
 import ./picture/painter { cut_of }
@@ -14,21 +14,9 @@ const dents_in_view = 2.6
 var chosen: FleckId? = none
 
 live homes = pour()
-pub live movers: List<Int> = @chosen.map(id => blows_that_move(@homes[id], forge.blows)) else []
+pub live spotlight = @chosen.map(id => Spotlight(@homes[id], cut_of(id), forge.blows, forge.struck))
+pub live movers: List<Int> = @spotlight?.blows.map(lit => lit.number) else []
 live landed = @movers.filter(number => number <= forge.struck)
-
-pub live spotlight = @chosen.map(id => Spotlight {
-  at: place_after(@homes[id], forge.struck),
-  cut: cut_of(id),
-  trail: ([0] + @landed).map(number => place_after(@homes[id], number)),
-  blows: @movers.map(number => LitBlow {
-    number,
-    blow: forge.blows[number - 1],
-    has_landed: number <= forge.struck,
-  }),
-})
-
-fn place_after(home: Spot, struck: Int) -> Point { hammered(home, forge.blows[..struck]).point() }
 
 // Picks the fleck at this pixel of the stage, if there is one.
 pub fn pick(x: F64, y: F64) {

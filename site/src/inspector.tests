@@ -1,5 +1,8 @@
 import test_tabs { BrowserTab, TestColor, css, wait }
+import ./bronze/blow { Blow }
 import ./bronze/casting { cast }
+import ./bronze/flecks { hammered }
+import ./bronze/point { Spot }
 import ./bronze/smith { plan_blows }
 import ./looking { color_of, open_gong, pixel_of, slide }
 
@@ -16,6 +19,11 @@ fn press_at(tab: BrowserTab, point: Point) {
 
 fn heading(tab: BrowserTab) -> Text { tab.texts(css(".inspector h2"))[0] }
 
+fn chosen_home(tab: BrowserTab) -> Spot {
+  number = heading(tab)[6..].replace(",", "").to_int() else panic("no fleck is chosen")
+  pour()[number - 1]
+}
+
 test "a click zooms to the fleck under it, and lights the blows whose dents it lies in" {
   tab = open_gong("/?gong=3")
   tab.click("Freeze")
@@ -25,8 +33,7 @@ test "a click zooms to the fleck under it, and lights the blows whose dents it l
   tab.pointer_up()
   wait(2s)
 
-  number = heading(tab)[6..].replace(",", "").to_int() else panic("no fleck is chosen")
-  (home, blows) = (pour()[number - 1], plan_blows(cast(3), 3))
+  (home, blows) = (chosen_home(tab), plan_blows(cast(3), 3))
   fleck = hammered(home, blows[..100])
   expect fleck.point().distance_to(clicked) < 0.01
 
@@ -51,6 +58,61 @@ test "a click zooms to the fleck under it, and lights the blows whose dents it l
   expect tab.value("Blow") == "{expected[0]}" and tab.has_text(css(".history"), "1 blow has moved")
   tab.click("Previous blow")
   expect tab.has_text(css(".history"), "It lies where it was poured")
+}
+
+type Line = missing | faint | bright
+
+// What's drawn through most of these points of a dark gong, when it's zoomed in on `fleck`. Other
+// lines and their numbers may cross a few of them.
+fn line_through(tab: BrowserTab, points: [Point], fleck: Point, scale: F64) -> Line {
+  greens = points.map(point => {
+    color = color_of(tab, Point { x: (point.x - fleck.x) * scale, y: (point.y - fleck.y) * scale })
+    color.g - color.r
+  })
+
+  // Verdigris is 116 greener than it's red, and a line covers at least half of such a pixel.
+  median = greens.sorted()[greens.size / 2]
+  if median > 45 { :bright } else if median > 12 { :faint } else { :missing }
+}
+
+test "the canvas has a ray and a ring for each blow that moves the fleck, faint until it lands" {
+  set_time_limit(180s)
+  tab = open_gong("/?gong=3")
+  tab.click("Freeze")
+  slide(tab, "Sieve", 100)
+  slide(tab, "Blow", 150)
+
+  // Blows from both sides reach this place, odd and even, and no two of their rays overlap.
+  press_at(tab, Point { x: 0.02, y: 0.32 })
+  tab.pointer_up()
+  wait(2s)
+
+  (home, blows) = (chosen_home(tab), plan_blows(cast(3), 3))
+  fleck = hammered(home, blows[..150]).point()
+  var nearby = List<(Blow, Line)>()
+  for index, blow in blows {
+    if hammered(home, blows[..index + 1]) != hammered(home, blows[..index]) {
+      nearby.push((blow, if index < 150 { :bright } else { :faint }))
+    } else if blow.at.point().distance_to(fleck) < 0.2 {
+      nearby.push((blow, :missing))
+    }
+  }
+
+  expect tab.texts(css(".blows button")) == ["5", "95", "96", "195", "229", "230", "267"]
+  expect Line.all.all(line => nearby.count(near => near.1 == line) >= 2)
+  for (blow, line) in nearby {
+    angle = (blow.at.point().x - fleck.x).atan2(blow.at.point().y - fleck.y)
+    ray = List.filled_by(5, step => fleck.plus(Point.polar(0.01 + 0.002 * F64(step), angle)))
+    expect line_through(tab, ray, fleck, 32.0) == line
+  }
+
+  tab.click("See the dents")
+  wait(2s)
+  for (blow, line) in nearby {
+    radius = (36.0 + 0.24 * F64(blow.force)) / 300.0
+    ring = List.filled_by(5, step => blow.at.point().plus(Point.polar(radius, 1.26 * F64(step))))
+    expect line_through(tab, ring, fleck, 2.6) == line
+  }
 }
 
 test "a drag picks nothing, and nor does a click beside the gong" {

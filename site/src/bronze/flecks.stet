@@ -54,7 +54,7 @@ pub fn hammered(home: Spot, blows: [Blow]) -> Fleck {
 }
 
 // Whether the fleck is somewhere else after this blow than it was before.
-spec fn moves(home: Spot, blows: [Blow], number: Int) -> Bool {
+pub spec fn moves(home: Spot, blows: [Blow], number: Int) -> Bool {
   1 <= number <= blows.size and drift(home, blows[..number]) != drift(home, blows[..number - 1])
 }
 

@@ -2,8 +2,9 @@
 import browser
 import math { tau }
 import ../bronze/blow { Blow }
+import ../bronze/flecks { blows_that_move, hammered, moves }
 import ../bronze/instant { Instant }
-import ../bronze/point { Point, to_radii }
+import ../bronze/point { Point, Spot, to_radii }
 import ../bronze/tuning { ms_per_blow }
 import ./camera { Camera }
 import ./paper { corners, fleck_reach }
@@ -20,6 +21,28 @@ pub data LitBlow { number: Int, blow: Blow, has_landed: Bool }
 
 // The chosen fleck is `at` the end of a trail that starts where it was poured.
 pub data Spotlight { at: Point, cut: Int, trail: List<Point>, blows: List<LitBlow> }
+
+// Follows the fleck that was poured at `home`, when `struck` of the blows have landed.
+pub fn Spotlight.new(home: Spot, cut: Int, blows: [Blow], struck: Size) -> Spotlight {
+  require struck <= blows.size
+
+  // Just the blows that move it are lit, each under its own number.
+  claim every number in 1..=blows.size {
+    result.blows.any(lit => lit.number == number) == moves(home, blows, number)
+  }
+  claim every lit in result.blows {
+    blows.get(lit.number - 1) == lit.blow and lit.has_landed == (lit.number <= struck)
+  }
+
+  movers = blows_that_move(home, blows)
+  stops = [0] + movers.filter(number => number <= struck)
+  Spotlight {
+    at: hammered(home, blows[..struck]).point(),
+    cut,
+    trail: stops.map(number => hammered(home, blows[..number]).point()),
+    blows: movers.map(number => LitBlow { number, blow: blows[number - 1], has_landed: number <= struck }),
+  }
+}
 
 pub data Marks { heat: F64, flashes: List<Flash>, spotlight: Spotlight? }
 
@@ -74,6 +97,9 @@ fn glow(
 }
 
 fn Spotlight.draw(self, pen: CanvasRenderingContext2D, camera: Camera) {
+  claim every lit in @blows { draw_dent(lit: lit, fleck: @at) called and draw_number(lit: lit) called }
+  claim before draw_dent(_, _, lit, _) { @blows.has(lit) }
+
   pen.fill_style = night(0.18)
   pen.fill_rect(0, 0, camera.width, camera.height)
   for lit in @blows { draw_dent(pen, camera, lit, @at) }
