@@ -1,3 +1,6 @@
+import ./casting { cast }
+import ./smith { plan_blows }
+
 fn blow_at(x: Int, y: Int) -> Blow {
   Blow { at: Spot { x, y }, force: 100, overtone: :mouth, easing: 1 }
 }
@@ -34,4 +37,18 @@ test "a fleck is found where the hammer has left it" {
   blows = List.filled(10, blow_at(homes[id].x - 30_000, homes[id].y))
   expect fleck_at(homes[id].point().plus(Point { x: 0.03, y: 0.0 }), homes, blows) == id
   expect fleck_at(Point { x: 0.9, y: 0.9 }, homes, blows) is none
+}
+
+// In a sample of every gong's flecks, this gong's were hammered furthest.
+test "the quick search finds the fleck that following all of them does" {
+  (homes, blows) = (pour(), plan_blows(cast(2_851), 2_851))
+  var sheet = Sheet(homes, blows)
+  sheet.go_to(364)
+  furthest =
+    sheet.flecks.max_by(fleck => fleck.across.pow(2) + fleck.up.pow(2)) else panic("no flecks")
+  rim = Point { x: 0.0, y: -1.005 }
+  for point in [furthest.point(), furthest.home.point(), Point { x: -0.123, y: 0.456 }, rim] {
+    nearest = sheet.flecks.min_by(fleck => fleck.point().distance_to(point))
+    expect fleck_at(point, homes, blows).map(id => sheet.flecks[id]) == nearest
+  }
 }
