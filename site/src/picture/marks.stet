@@ -30,6 +30,7 @@ pub fn Spotlight.new(home: Spot, cut: Int, blows: [Blow], struck: Size) -> Spotl
   claim every number in 1..=blows.size {
     result.blows.any(lit => lit.number == number) == moves(home, blows, number)
   }
+
   claim every lit in result.blows {
     blows.get(lit.number - 1) == lit.blow and lit.has_landed == (lit.number <= struck)
   }
@@ -40,7 +41,11 @@ pub fn Spotlight.new(home: Spot, cut: Int, blows: [Blow], struck: Size) -> Spotl
     at: hammered(home, blows[..struck]).point(),
     cut,
     trail: stops.map(number => hammered(home, blows[..number]).point()),
-    blows: movers.map(number => LitBlow { number, blow: blows[number - 1], has_landed: number <= struck }),
+    blows: movers.map(number => LitBlow {
+      number,
+      blow: blows[number - 1],
+      has_landed: number <= struck,
+    }),
   }
 }
 
@@ -97,7 +102,10 @@ fn glow(
 }
 
 fn Spotlight.draw(self, pen: CanvasRenderingContext2D, camera: Camera) {
-  claim every lit in @blows { draw_dent(lit: lit, fleck: @at) called and draw_number(lit: lit) called }
+  claim every lit in @blows {
+    draw_dent(lit: lit, fleck: @at) called and draw_number(lit: lit) called
+  }
+
   claim before draw_dent(_, _, lit, _) { @blows.has(lit) }
 
   pen.fill_style = night(0.18)
