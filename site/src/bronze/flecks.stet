@@ -66,8 +66,11 @@ pub fn blows_that_move(home: Spot, blows: [Blow]) -> List<Int> {
   var numbers = List<Int>()
   for index, blow in blows {
     invariant every number in numbers { 1 <= number <= index }
+
+    // The list is right so far. Without this, the proof has sometimes needed a long search.
     invariant every number in 1..=index { numbers.has(number) == moves(home, blows, number) }
 
+    // A blow changes the drift by just its own push.
     prove moves(home, blows, index + 1) == (blow.push(home) != (0, 0))
     if blow.push(home) != (0, 0) { numbers.push(index + 1) }
   }

@@ -63,17 +63,8 @@ pub fn paints_a_scene_the_same_again(edit easel: Easel, scene: Scene, between: [
   claim result
 
   first = easel.paint(scene)
-  spec flecks = easel.sheet.flecks
-  for other in between {
-    invariant easel.sheet.homes == old easel.sheet.homes
-      and easel.sheet.blows == old easel.sheet.blows
-    invariant identical(easel, Easel { ..old easel, sheet: easel.sheet })
-
-    _ = easel.paint(other)
-  }
+  for other in between { _ = easel.paint(other) }
 
   again = easel.paint(scene)
-  prove every id in 0..flecks.size { easel.sheet.flecks[id] == flecks[id] }
-  prove easel.sheet.flecks == flecks
   again == first
 }

@@ -72,10 +72,6 @@ fn paste_layer(
   }
 
   for twin, tremble in light.trembles {
-    invariant every done in 0..twin {
-      if keeps(light.sieve, light.trembles[done]) == is_mask { are_pasted(flecks, done) }
-    }
-
     invariant Collage.paste.calls.size
       == 2 * layer_size(light.sieve, light.trembles[..twin], is_mask)
 
