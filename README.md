@@ -6,7 +6,8 @@ It's a web page written in Stet. Stet's pages are experimental, and this one has
 
     stet run --watch                  # serves the page
     stet prove --thorough
-    stet test --thorough --scripts    # needs Chromium
+    stet test --thorough --scripts    # needs Chromium and Python 3
+    stet build slow/every_gong.stet && tmp/every_gong    # after changing the bronze
 
 ## Using it
 
@@ -29,32 +30,43 @@ The model is simple. The ringing never dies away. A blow spreads the flecks in i
 
 ## Its rules
 
+No proof covers the views, or the glue that hands the page's state to the proved functions. Page tests check those.
+
 **No fleck is gained or lost.**
 - Proved: there are 100,000 flecks at every blow, each with the home that it was poured at. In every frame, the counts of kept and sieved flecks add up to 100,000.
-- Only tested: painting them. A sieved fleck is dimmed and still there, and the lit area matches the count.
+- Proved: every frame pastes each fleck, with its own cut and where it lies, and makes just 100,000 pastes. The proof stops at the call of `Collage.paste`.
+- Only tested: that a paste colors the right pixels. A test lays all 100,000 flecks apart and finds each in the picture, dimmed if it's sieved. No cut vanishes on a tiny stage.
 
-**Going back to a blow restores the same picture.** The gong rings afresh from that blow, so the same motion starts over. Freeze holds its first frame.
-- Proved: where each fleck lies depends only on which blows have landed, however you got there.
-- Only tested: that the pixels are then identical too.
+**Going back to a blow restores the same picture.** The gong rings afresh from that blow, so the same motion starts over. Freeze holds its first frame. Blow 0 is the pour, so it comes back orange and cools again. Every later blow is cold.
+- Proved: where each fleck lies depends only on which blows have landed, however you got there. Given the same blow, phases, heat, view and controls, the flecks' pixels are identical, whatever was painted in between.
+- Only tested: that going back gives the painter those same things, at blow 0 too, and that the canvas then has the same colors at a spread of places.
 
 **The mask comes from the vibration alone.**
 - Proved: the sieve never keeps a fleck while taking a calmer one, and a finer sieve never gives one back. An open sieve keeps them all.
-- Only tested: the trembles themselves, against playing all fourteen tones as sine waves, and that the mask is mirrored. Pupils, eye holes and a mouth are tested on 24 seeds, and not on all 9,999.
+- Only tested: the trembles themselves, against playing all fourteen tones as sine waves, that a fleck is lit or dark by its own tremble, that a damped overtone has no say, and that the mask is mirrored.
+- Only tested: pupils, eye holes and a mouth. `stet test` tries 24 seeds, and slow/every_gong.stet tries all 9,999.
 
 **It moves exactly as fast as the tones beat.**
-- Proved: over any time, an overtone's phase moves by just what its sharp tone gains on its true one. While the smith works, no time is lost and no phase jumps between blows.
+- Proved: over any rest, and in each millisecond of the smith's work, each overtone's phase moves by just what its sharp tone gains on its true one. While he works, no time is lost and no phase jumps as a blow lands.
+- Proved: pressing Hammer lands the next blow at once, and there the phases do jump. They lose just what was rung since the last blow, and gain the usual 100 ms. If a rest carried over, that blow would look different each time, and the last wouldn't leave the tones in step.
 - Proved: each blow slows one beat and quickens none. Some beat is left until the last blow, and after it every phase stays at zero.
-- Only tested: that the page's clock, picture and listed tones follow those phases. The sound's samples are tested too, but their playback isn't, and nobody has listened to it.
-- The claims about phases assume that their arithmetic doesn't overflow. A gap of over a second between frames, as in a hidden tab, counts as one second.
+- Only tested: that the page follows those phases. Its listed tones and its exact count of kept flecks are compared with a plain model of all seven overtones, through resting, hammering, a freeze, a hidden tab and a new pour. Each thumbnail is compared at one pixel. That the smith is never over 100 ms from his last blow while he works, which the first proof starts from, is checked throughout the page tests.
+- The claims about phases assume that their arithmetic doesn't overflow. Time is counted from frame to frame, so a press counts from the frame before it. A gap of over a second between frames, as in a hidden tab, counts as one second.
+
+**The sound is the tones that move the face.** Silence it, Freeze and hiding the tab each quiet it.
+- Proved: while the sound is off no overtone is cued to play, and while it's on, just the chosen ones are.
+- Only tested: that each control sends those cues, with the picture's beats and phases, and the samples that are made from them. test/playback.py checks which pitches the built page really plays in Chromium. Nothing measures how far the real sound lags the picture, and nobody has listened to it.
 
 **A fleck lights up every blow that moves it.**
-- Proved: its list has each blow that changes its place, and no other.
-- Only tested: finding the fleck under the pointer, and showing the list in the panel and on the strip. The rings and rays on the canvas were checked only by eye.
+- Proved: its list has each blow that changes its place, and no other, and says rightly which have landed. A blow moves nothing that was poured outside its dent.
+- Proved: drawing the list draws a dent and a number for each of its blows, and no other dent. The proof stops at the calls of `draw_dent` and `draw_number`.
+- Only tested: finding the fleck under the pointer, the stops on its trail, the list in the panel and on the strip, and each ring and ray of one fleck, which are read off the canvas.
+- Checked only by eye: how the numbers, the trail and a blow's flash look on the canvas.
 
 ## The code
 
 - site/src/bronze/ has the model and its claims, with no vars or views. Start with tuning.stet and tremble.stet.
 - site/src/picture/ turns that into pixels. easel.stet, and what it calls, runs as Wasm.
-- site/src/ has the page. forge.stet holds its state, and each panel has a file and page tests.
+- site/src/ has the page. forge.stet holds its state, and each panel has a file and page tests. timing.tests has the plain model of the beats.
 
 The page uses Stet's look, icons, dialog and extra/gestures, and the zoom rules and buttons of extra/zoomable. It leaves out the `Zoomable` view, which enlarges a finished picture, since the flecks have to be painted again at each scale. It also leaves out extra/data_table, since the overtones are seven toggle buttons, with nothing to sort or filter.
