@@ -49,7 +49,7 @@ chromium = os.environ.get("CHROME_PATH") or shutil.which("chromium")
 if not chromium:
     sys.exit("Put chromium on the PATH, or set CHROME_PATH.")
 
-address = ("127.0.0.1", int(os.environ["PORT"]))
+address = ("127.0.0.1", 0)
 server = http.server.ThreadingHTTPServer(address, functools.partial(Handler, directory=site))
 threading.Thread(target=server.serve_forever, daemon=True).start()
 
@@ -64,7 +64,7 @@ with tempfile.TemporaryDirectory(ignore_cleanup_errors=True) as profile:
         f"--user-data-dir={profile}",
     ]
     browser = subprocess.Popen(
-        [chromium, *flags, os.environ["URL"]],
+        [chromium, *flags, f"http://127.0.0.1:{server.server_port}/"],
         stdout=subprocess.DEVNULL,
         stderr=subprocess.DEVNULL,
         start_new_session=True,
