@@ -87,7 +87,7 @@ spec fn layer_size(sieve: Sieve, trembles: [Tremble], is_mask: Bool) -> Int {
   if is_mask { kept } else { trembles.size - kept }
 }
 
-fn paste_fleck(
+inline fn paste_fleck(
   edit collage: Collage,
   id: FleckId,
   fleck: Fleck,
