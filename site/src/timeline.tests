@@ -69,6 +69,16 @@ test "the smith hammers, rests, stops at the last blow, and can start over" {
   expect tab.value("Blow") == "0"
 }
 
+test "the smith waits while the tab is hidden" {
+  tab = open_gong()
+  tab.click("Hammer")
+  tab.hide()
+  wait(1m)
+  tab.show()
+  wait_for_a_frame()
+  expect tab.value("Blow") == "3"
+}
+
 test "grabbing the strip stops the smith, and dragging it follows the pointer" {
   tab = open_gong()
   tab.click("Hammer")

@@ -43,7 +43,17 @@ async function listen() {
     (await until(label, () => [...document.querySelectorAll("button")].find(isWanted))).click();
     await until(`[${wanted}] after ${label}`, () => analyser && `${sounding()}` === `${wanted}`);
   }
-  return "ok";
 }
 
-listen().catch(String).then(body => fetch("verdict", { method: "POST", body }));
+// A page test can't hold up a frame. A busy machine can only make this stall longer.
+async function stall() {
+  const nextFrame = () => new Promise(requestAnimationFrame);
+  document.querySelector(".play").click();
+  await nextFrame();
+  for (const end = performance.now() + 3000; performance.now() < end; );
+  for (let frame = 0; frame < 3; frame++) await nextFrame();
+  const struck = Number(document.querySelector(".count b").textContent);
+  if (struck < 30) throw new Error(`only ${struck} blows landed in a stall of three seconds`);
+}
+
+listen().then(stall).then(() => "ok", String).then(body => fetch("verdict", { method: "POST", body }));
