@@ -1,4 +1,5 @@
 // Times the page against a plain model, which has its own clock and shares no sum with tuning.stet.
+import random
 import test_tabs { BrowserTab, css, wait }
 import ./bronze/blow { Blow }
 import ./bronze/casting { cast }
@@ -8,8 +9,10 @@ import ./bronze/smith { plan_blows }
 import ./bronze/sieve { tally }
 import ./bronze/tremble { Vibration }
 import ./bronze/tuning { Phase }
+import ./bronze/voice { Cue }
 import ./looking { counts, listed_beats, open_gong, slide }
 import ./picture/thumbnail { Thumbnails, side }
+import ./speaker { Speaker }
 
 with test_tabs
 
@@ -162,5 +165,75 @@ test "each thumbnail keeps time with its overtone" {
     scale = tab.bounding_box(target).width / F64(side)
     shown = tab.color_at(target, (F64(at % side) + 0.5) * scale, (F64(at / side) + 0.5) * scale)
     expect change > 20 and shown.r == pixels[4 * at]
+  }
+}
+
+type FakeSpeaker {}
+
+FakeSpeaker is Speaker {
+  fn follow(self, _cues: [Cue], _force: Int) {}
+}
+
+// The phases that the sound reaches by itself, this long after its latest cues.
+fn heard_after(ms: Int) -> List<Phase> {
+  cues = Speaker.follow.calls.last()?.args.cues else panic("the sound is on")
+  cues.map(cue => Phase((cue.phase + cue.beat * ms) % 1_000_000))
+}
+
+type Move = watch | look_away | freeze | hammer_or_rest | step_back
+
+test "in any order of moves, the face and the sound both keep to the time that was watched"
+    with Speaker = FakeSpeaker {} {
+  set_time_limit(180s)
+  var (tab, model) = open_at(7, 30)
+  tab.click("Hear it ring")
+  var rng = random.new(each(1, 2))
+  var moves = List.filled_by(20, index => Move.all[index % Move.all.size])
+  rng.shuffle(edit moves)
+
+  // This is none while the smith rests.
+  var worked_ms: Int? = none
+  var uncued_ms = 0
+  for move in moves {
+    cue_count = Speaker.follow.calls.size
+    match move {
+      :watch => {}
+      :look_away => {
+        tab.hide()
+        wait(250ms * rng.between(1, 8))
+        tab.show()
+      }
+      :freeze => {
+        tab.click("Freeze")
+        wait(250ms * rng.between(1, 8))
+        tab.click("Freeze")
+        worked_ms = none
+      }
+      :hammer_or_rest if worked_ms is none => {
+        tab.click("Hammer")
+        model.go_to(model.struck + 1)
+        worked_ms = 0
+      }
+      :hammer_or_rest => {
+        tab.click("Rest")
+        worked_ms = none
+      }
+      :step_back => {
+        tab.click("Previous blow")
+        model.go_to(model.struck - 1)
+        worked_ms = none
+      }
+    }
+
+    wait(250ms)
+    if worked_ms is some(ms) { model.work(ms, ms + 250) } else { model.ring(250) }
+    worked_ms = worked_ms.map(ms => ms + 250)
+    expect_same(tab, model)
+
+    // A fake can't tell when in the wait a new cue came.
+    is_cued = Speaker.follow.calls.size > cue_count
+    ages: List<Int> = if is_cued { List.filled_by(251, ms => ms) } else { [uncued_ms + 250] }
+    uncued_ms = ages.first_where(ms => heard_after(ms) == model.phases())
+      else panic("the sound is out of step with the face")
   }
 }
