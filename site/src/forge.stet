@@ -1,4 +1,5 @@
 // The state of the gong on the page, and what follows from it.
+import browser
 import router
 import ./bronze/casting { cast }
 import ./bronze/instant { Instant, Struck, poured }
@@ -17,6 +18,7 @@ pub var seed: Seed = seed_in_address() else 7
 pub var now = poured
 pub var pace = Pace.ringing
 pub var mix = Mix.all
+var is_hidden = false
 
 // How often `now` has been set, rather than left to run.
 pub var jumps = 0
@@ -27,6 +29,9 @@ pub live struck = @now.struck
 pub live heat = @now.heat()
 pub live beats = Overtone.all.map(overtone => beat(@blows, @struck, overtone))
 pub live phases = @now.phases(@blows)
+
+// The gong and the smith both wait for a hidden tab to come back.
+pub live is_running = @pace != :frozen and not @is_hidden
 
 // The proof that the smith works in time starts from this.
 tested claim if @pace == :hammering { @now.rung_ms < ms_per_blow and @now.struck < blow_count }
@@ -61,16 +66,16 @@ pub fn set_mix(new_mix: Mix) { @mix = new_mix }
 pub fn rest() { @pace = :ringing }
 pub fn freeze() { @pace = :frozen }
 
+task watch_the_tab { document.on_visibilitychange(_ => @is_hidden = document.hidden) }
+
 // The beats go by the clock and not by the frame, so a slow screen doesn't slow them.
 task keep_time {
-  run while @pace != :frozen
+  run while @is_running
 
   var last_frame = await next_frame_ms()
   loop {
     frame = await next_frame_ms()
-
-    // A hidden tab gets no frames, and the smith waits for it to come back.
-    passed = (frame - last_frame).clamp(0, 1_000)
+    passed = max(frame - last_frame, 0)
     if @pace == :hammering { @now.hammer(passed) } else { @now.ring(passed) }
     if @pace == :hammering and @struck == blow_count { rest() }
     last_frame = frame

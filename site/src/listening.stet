@@ -1,14 +1,12 @@
 // Playing the gong aloud.
-import browser
 import icons { Icon }
 import ./bronze/voice { cues_at }
 import ./forge
 import ./speaker { Speaker }
 
 var is_on = false
-var is_hidden = false
 
-live is_heard = @is_on and not @is_hidden and forge.pace != :frozen
+live is_heard = @is_on and forge.is_running
 
 // The voice keeps time by itself, and needs new cues only when one of these changes.
 live setting = (forge.jumps, forge.struck, forge.mix, @is_heard, speaker.is_ready)
@@ -19,7 +17,6 @@ fn toggle() {
 }
 
 task give_cues {
-  document.on_visibilitychange(_ => @is_hidden = document.hidden)
   var last_blow = forge.struck
   loop {
     sent = @setting

@@ -129,14 +129,14 @@ test "a gong that's poured later keeps time too, up to its last blow, and ends i
   expect model.struck == 364 and model.leads == List.filled(7, 0)
 }
 
-test "the beats go by the clock on a quicker screen, and a minute in a hidden tab is one second" {
+test "the beats go by the clock on a quicker screen, and a minute in a hidden tab is no time" {
   set_time_limit(120s)
   var (tab, model) = open_at(3, 100)
   tab.hide()
   wait(1m)
   tab.show()
   wait(250ms)
-  model.ring(1_000 + 250)
+  model.ring(250)
   expect_same(tab, model)
 
   // These frames aren't a whole number of milliseconds apart.
