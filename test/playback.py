@@ -1,7 +1,8 @@
 #!/usr/bin/env python3
 """Plays the built page in Chromium, in real time, with playback/ear.js listening to its output.
 
-A page test has a simulated clock, and can't hear the browser's audio thread.
+A page test has a simulated clock, and can't hear the browser's audio thread. To listen with
+another script, give its path.
 """
 import functools
 import http.server
@@ -16,7 +17,8 @@ import tempfile
 import threading
 
 site = pathlib.Path(os.environ["SITE"])
-ear = pathlib.Path(__file__).parent / "playback" / "ear.js"
+usual_ear = pathlib.Path(__file__).parent / "playback" / "ear.js"
+ear = pathlib.Path(sys.argv[1]) if len(sys.argv) > 1 else usual_ear
 verdicts = queue.Queue()
 
 

@@ -1,0 +1,82 @@
+// Measures how far the built page's real sound lags its picture. test/playback.py runs it. It times
+// things, so it needs a quiet machine.
+const mostLagMs = 100;
+const mouthHertz = 440;
+
+let analyser;
+const connect = AudioNode.prototype.connect;
+AudioNode.prototype.connect = function (to, ...rest) {
+  if (to instanceof AudioDestinationNode) {
+    analyser = new AnalyserNode(this.context, { fftSize: 1024, smoothingTimeConstant: 0 });
+    connect.call(this, analyser);
+  }
+  return connect.call(this, to, ...rest);
+};
+
+const sleep = ms => new Promise(resolve => setTimeout(resolve, ms));
+const sum = numbers => numbers.reduce((total, number) => total + number, 0);
+const mouth = part => document.querySelectorAll(`.layer ${part}`)[1];
+
+function press(label) {
+  [...document.querySelectorAll("button")].find(button => button.textContent.includes(label)).click();
+}
+
+function soundOfMouth() {
+  const decibels = new Float32Array(analyser.frequencyBinCount);
+  analyser.getFloatFrequencyData(decibels);
+  const bin = Math.round((mouthHertz * analyser.fftSize) / analyser.context.sampleRate);
+  return 10 ** (decibels[bin] / 10);
+}
+
+function pictureOfMouth() {
+  const canvas = mouth("canvas");
+  return sum(canvas.getContext("2d").getImageData(0, 0, canvas.width, canvas.height).data);
+}
+
+// Both rise and fall once in each beat. The thumbnail may be brightest or darkest when the sound is
+// loudest, so this can tell a lag only within half a beat.
+async function lagMs() {
+  const [low, high] = mouth("small").textContent.match(/[\d.]+/g);
+  const beatMs = 1000 / (high - low);
+  const samples = [];
+  for (const end = performance.now() + 5 * beatMs; performance.now() < end; ) {
+    await new Promise(requestAnimationFrame);
+    await sleep(0);
+    const angle = (2 * Math.PI * performance.now()) / beatMs;
+    samples.push({ angle, sound: soundOfMouth(), picture: pictureOfMouth() });
+  }
+
+  const [sound, picture] = ["sound", "picture"].map(name => {
+    const mean = sum(samples.map(sample => sample[name])) / samples.length;
+    const along = wave => sum(samples.map(sample => (sample[name] - mean) * wave(sample.angle)));
+    return Math.atan2(along(Math.sin), along(Math.cos));
+  });
+  return (Math.atan(Math.tan(sound - picture)) * beatMs) / (2 * Math.PI);
+}
+
+const upsets = {
+  "the start": () => ["Sieve out", "Hear it ring"].forEach(press),
+  "a pour": () => press("Any"),
+  "a dropout": async () => {
+    await analyser.context.suspend();
+    await sleep(150);
+    await analyser.context.resume();
+  },
+  "a stall": () => {
+    for (const end = performance.now() + 1200; performance.now() < end; );
+  },
+};
+
+async function measure() {
+  await sleep(2000);
+  const faults = [];
+  for (const [name, upset] of Object.entries(upsets)) {
+    await upset();
+    await sleep(3500);
+    const lag = Math.round(await lagMs());
+    if (!(Math.abs(lag) <= mostLagMs)) faults.push(`After ${name}, the sound lags by ${lag} ms.`);
+  }
+  return faults.join("\n") || "ok";
+}
+
+measure().catch(String).then(body => fetch("verdict", { method: "POST", body }));
