@@ -97,3 +97,20 @@ test "a blow knocks as hard as it lands, but not in silence or when it's taken b
 
   expect knocks() == [blows[1].force, blows[2].force]
 }
+
+// So whatever puts the sound out of step can't keep it there.
+test "while the gong rings, the sound's cues are never half a second old"
+    with Speaker = FakeSpeaker {} {
+  set_time_limit(120s)
+  (tab, blows) = (open_gong(), plan_blows(cast(7), 7))
+  tab.click("Hear it ring")
+  for (button, struck) in [("Pour", 0), ("Next blow", 1)] {
+    tab.click(button)
+    for frame in 1..=7 {
+      wait(250ms)
+      heard = latest_cues().map(cue => cue.phase)
+      lately = List.filled_by(500, age => Instant { struck, rung_ms: max(250 * frame - age, 0) })
+      expect lately.any(instant => instant.phases(blows) == heard)
+    }
+  }
+}
