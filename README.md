@@ -8,6 +8,7 @@ It's a web page written in Stet. Stet's pages are experimental, and this one has
     stet prove --thorough
     stet test --thorough --scripts    # needs Chromium and Python 3
     stet build slow/every_gong.stet && tmp/every_gong    # after changing the bronze
+    stet build && SITE=site/tmp/site test/playback.py slow/in_step.js    # or the sound
 
 ## Using it
 
@@ -55,7 +56,8 @@ No proof covers the views, or the glue that hands the page's state to the proved
 
 **The sound is the tones that move the face.** Silence it, Freeze and hiding the tab each quiet it.
 - Proved: while the sound is off no overtone is cued to play, and while it's on, just the chosen ones are.
-- Only tested: that each control sends those cues, with the picture's beats and phases, and the samples that are made from them. test/playback.py checks which pitches the built page really plays in Chromium. Nothing measures how far the real sound lags the picture, and nobody has listened to it.
+- Only tested: that each control sends those cues, with the picture's beats and phases, and the samples that are made from them. test/playback.py checks which pitches the built page really plays in Chromium. Nobody has listened to it.
+- Only tested: that the sound stays in step with the face. It's cued afresh twice a second. slow/in_step.js checks that it lags by at most 100 ms, once it has settled after a pour, a dropout or a stall. That leaves out the loudspeaker's own delay.
 
 **A fleck lights up every blow that moves it.**
 - Proved: its list has each blow that changes its place, and no other, and says rightly which have landed. A blow moves nothing that was poured outside its dent.

@@ -8,8 +8,11 @@ var is_on = false
 
 live is_heard = @is_on and forge.is_running
 
-// The voice keeps time by itself, and needs new cues only when one of these changes.
-live setting = (forge.jumps, forge.struck, forge.mix, @is_heard, speaker.is_ready)
+// The voice keeps time by itself, but a cue can reach it late, and its clock can stall or drift.
+live half_seconds = forge.now.rung_ms / 500
+
+// It gets new cues whenever one of these changes.
+live setting = (forge.jumps, forge.struck, @half_seconds, forge.mix, @is_heard, speaker.is_ready)
 
 fn toggle() {
   speaker.switch_on()
