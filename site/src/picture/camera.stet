@@ -3,10 +3,13 @@ import ../bronze/point { Point }
 
 pub type Pixels = Int where 0 <= it <= 16_384
 
+// A place in the picture, across and down.
+pub type Pixel = (F64, F64)
+
 // The size of the picture, and the middle and the radius of the gong in it, all in pixels.
 pub data Camera { width: Pixels, height: Pixels, middle_x: F64, middle_y: F64, radius: F64 }
 
-pub fn Camera.pixel_of(self, point: Point) -> (F64, F64) {
+pub fn Camera.pixel_of(self, point: Point) -> Pixel {
   (@middle_x + point.x * @radius, @middle_y - point.y * @radius)
 }
 

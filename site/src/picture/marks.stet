@@ -6,12 +6,11 @@ import ../bronze/flecks { blows_that_move, hammered, moves }
 import ../bronze/instant { Instant }
 import ../bronze/point { Point, Spot, to_radii }
 import ../bronze/tuning { ms_per_blow }
-import ./camera { Camera }
+import ./camera { Camera, Pixel }
+import ./labels { place_labels }
 import ./paper { corners, fleck_reach }
 
 const flash_ms = 400
-
-type Pixel = (F64, F64)
 
 // A blow that has just landed. Its brightness fades from 1 to 0.
 pub data Flash { blow: Blow, brightness: F64 }
@@ -111,12 +110,8 @@ fn Spotlight.draw(self, pen: CanvasRenderingContext2D, camera: Camera) {
   pen.fill_style = night(0.18)
   pen.fill_rect(0, 0, camera.width, camera.height)
   for lit in @blows { draw_dent(pen, camera, lit, @at) }
-  var taken: List<Pixel> = [camera.pixel_of(@at)]
-  for lit in @blows {
-    place = label_place(camera, lit, @at, taken)
-    draw_number(pen, place, lit)
-    taken.push(place)
-  }
+  places = place_labels(camera, @at, @blows.map(lit => lit.blow.at.point()))
+  for index, lit in @blows { draw_number(pen, places[index], lit) }
 
   trace_path(pen, camera, corners(@cut).map(corner => corner.plus(@at)))
   pen.fill_style = verdigris(1.0)
@@ -150,22 +145,6 @@ fn draw_dent(pen: CanvasRenderingContext2D, camera: Camera, lit: LitBlow, fleck:
   trace_path(pen, camera, [middle, fleck])
   pen.stroke()
 }
-
-// A number goes where its blow landed, but slides in along the ray to stay in sight and to keep off
-// the others.
-fn label_place(camera: Camera, lit: LitBlow, fleck: Point, taken: [Pixel]) -> Pixel {
-  (x, y) = camera.pixel_of(fleck)
-  (far_x, far_y) = camera.pixel_of(lit.blow.at.point())
-  in_sight = min(1.0, 0.44 * F64(min(camera.width, camera.height)) / (far_x - x).hypot(far_y - y))
-  places = List.filled_by(12, step => {
-    share = in_sight * (1.0 - 0.05 * F64(step))
-    (x + (far_x - x) * share, y + (far_y - y) * share)
-  })
-
-  places.first_where(place => taken.all(other => are_apart(place, other))) else places[0]
-}
-
-fn are_apart(a: Pixel, b: Pixel) -> Bool { (a.0 - b.0).abs() > 31.0 or (a.1 - b.1).abs() > 19.0 }
 
 fn draw_number(pen: CanvasRenderingContext2D, place: Pixel, lit: LitBlow) {
   pen.begin_path()
