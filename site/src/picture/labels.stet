@@ -24,4 +24,3 @@ fn label_place(camera: Camera, dent: Point, fleck: Point, taken: [Pixel]) -> Pix
 }
 
 fn are_apart(a: Pixel, b: Pixel) -> Bool { (a.0 - b.0).abs() > 31.0 or (a.1 - b.1).abs() > 19.0 }
-
