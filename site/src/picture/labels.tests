@@ -14,3 +14,61 @@ test "two blows that landed close together both have a number to read on a phone
   places = place_labels(phone, middle, [Point { x: 0.1, y: 0.0 }, Point { x: 0.11, y: 0.01 }])
   expect not overlap(places[0], places[1])
 }
+
+type Side = Int where 290 <= it <= 1_500
+type Percent = Int where -100 <= it <= 100
+type Scale = Int where 1 <= it <= 40
+type Dents = List<(Percent, Percent)> where it.size <= 40
+
+// The gong's middle is `across` and `down` from the stage's, where 50 is at the edge.
+fn camera_for(width: Side, height: Side, scale: Scale, across: Int, down: Int) -> Camera {
+  Camera {
+    width,
+    height,
+    middle_x: F64(width * (50 + across)) / 100.0,
+    middle_y: F64(height * (50 + down)) / 100.0,
+    radius: F64(min(width, height) * scale) / 2.14,
+  }
+}
+
+fn expect_readable(camera: Camera, dents: [Point]) {
+  places = place_labels(camera, middle, dents)
+  expect places.size == dents.size
+  for index, place in places {
+    (to_right, to_bottom) = (F64(camera.width) - place.0, F64(camera.height) - place.1)
+    expect min(place.0, to_right) >= 15.0 and min(place.1, to_bottom) >= 9.0
+    expect to_right >= 112.0 + 15.0 or to_bottom >= 40.0 + 9.0  // The zoom buttons are there.
+    expect not overlap(place, camera.pixel_of(middle))
+    expect not places[..index].any(other => overlap(place, other))
+  }
+}
+
+test "every number can be read, on any stage and wherever the fleck is" (
+  width: Side,
+  height: Side,
+  scale: Scale,
+  across: Percent,
+  down: Percent,
+  dents: Dents,
+) {
+  points = dents.map(((x, y)) => Point { x: F64(x) / 500.0, y: F64(y) / 500.0 })
+  expect_readable(camera_for(width, height, scale, across, down), points)
+}
+
+test "forty numbers can be read on the smallest phone" {
+  dents = List.filled_by(40, index => Point.polar(0.005 * F64(index), 2.4 * F64(index)))
+  expect_readable(camera_for(320, 290, each(1, 3, 32), 0, 0), dents)
+}
+
+test "a number that has room is on its own ray" (
+  width: Side,
+  height: Side,
+  across: Percent,
+  down: Percent,
+  angle: u8,
+) {
+  camera = camera_for(width, height, 32, across / 8, down / 8)
+  place = place_labels(camera, middle, [Point.polar(0.1, F64(angle))])[0]
+  point = camera.point_at(place.0, place.1)
+  expect point.distance_to(Point.polar(point.radius(), F64(angle))) < 1e-9
+}
