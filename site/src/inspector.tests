@@ -60,6 +60,17 @@ test "a click zooms to the fleck under it, and lights the blows whose dents it l
   expect tab.has_text(css(".history"), "It lies where it was poured")
 }
 
+test "close up, a click picks the paper that's on top" {
+  tab = open_gong()
+  tab.click("Freeze")
+  for _ in 0..5 { tab.click("Zoom in") }
+
+  // Fleck 5's middle is nearer, but fleck 15 covers it here.
+  press_at(tab, Point { x: 0.232, y: 0.125 })
+  tab.pointer_up()
+  expect heading(tab) == "Fleck 15"
+}
+
 type Line = missing | faint | bright
 
 // What's drawn through most of these points of a dark gong, when it's zoomed in on `fleck`. Other
