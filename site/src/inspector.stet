@@ -1,9 +1,11 @@
 // Following one fleck, and the blows that move it.
-import ./bronze/flecks { FleckId, fleck_at, fleck_count, pour }
+import ./bronze/flecks { FleckId, fleck_count, pour }
 import ./bronze/point { Point, radius_in_microns }
 import ./forge
+import ./picture/easel { Scene }
 import ./picture/marks { LitBlow, Spotlight }
 import ./picture/painter { cut_of }
+import ./picture/picking { fleck_at }
 import ./viewport
 
 const close_up = 32.0
@@ -19,13 +21,13 @@ pub live movers: List<Int> = @spotlight?.blows.map(lit => lit.number) else []
 live landed = @movers.filter(number => number <= forge.struck)
 
 // Picks the fleck at this pixel of the stage, if there is one.
-pub fn pick(x: F64, y: F64) {
+pub fn pick(scene: Scene, x: F64, y: F64) {
   point = viewport.lens.point_at(x, y)
-  choose(fleck_at(point, @homes, forge.blows[..forge.struck]) else return)
+  choose(fleck_at(point, @homes, forge.pairs, forge.blows, scene) else return)
 }
 
-pub fn pick_middle() {
-  pick(F64(viewport.lens.width) / 2.0, F64(viewport.lens.height) / 2.0)
+pub fn pick_middle(scene: Scene) {
+  pick(scene, F64(viewport.lens.width) / 2.0, F64(viewport.lens.height) / 2.0)
 }
 
 fn choose(id: FleckId) {

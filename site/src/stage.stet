@@ -38,10 +38,10 @@ pub view Stage() {
       on.mount={await animate(element)}
       on.pointerdown={if event.button == 0 { @pointers.press(event) }}
       on.pointermove={if @pointers.move(event) is some(motion) { viewport.follow(motion) }}
-      on.pointerup={if @pointers.lift(event) { inspector.pick(event.x, event.y) }}
+      on.pointerup={if @pointers.lift(event) { inspector.pick(@scene, event.x, event.y) }}
       on.pointercancel={@pointers.cancel(event)}
       on.wheel.prevent={viewport.follow(gestures.wheel(event, always_zooms: true))}
-      on.keydown.enter={inspector.pick_middle()}
+      on.keydown.enter={inspector.pick_middle(@scene)}
       on.keydown={
         motion =
           gestures.key(event, F64(viewport.lens.width), F64(viewport.lens.height)) else return

@@ -78,17 +78,17 @@ pub fn blows_that_move(home: Spot, blows: [Blow]) -> List<Int> {
   numbers
 }
 
-// The fleck that these blows have left nearest to `point`, or none if that's off the gong.
-pub fn fleck_at(point: Point, homes: [Spot], blows: [Blow]) -> FleckId? {
-  var nearest: FleckId? = none, least = 0.02
+// The flecks that these blows have left within 6 mm of `point`, and where each lies.
+pub fn flecks_near(point: Point, homes: [Spot], blows: [Blow]) -> List<(FleckId, Point)> {
+  var near = List<(FleckId, Point)>()
   for id in 0..fleck_count {
     // No fleck is hammered nearly this far, so most needn't be followed.
     if homes[id].point().distance_to(point) > 0.12 { continue }
-    distance = hammered(homes[id], blows).point().distance_to(point)
-    if distance < least { (nearest, least) = (some(id), distance) }
+    place = hammered(homes[id], blows).point()
+    if place.distance_to(point) < 0.02 { near.push((id, place)) }
   }
 
-  nearest
+  near
 }
 
 // All the flecks, partway through the hammering. It moves a blow at a time in either direction,

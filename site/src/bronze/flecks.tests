@@ -32,11 +32,15 @@ test "any wandering through the blows ends where going straight there does" (sto
   }
 }
 
+fn nearest_fleck(point: Point, homes: [Spot], blows: [Blow]) -> FleckId? {
+  flecks_near(point, homes, blows).min_by(near => near.1.distance_to(point)).map(near => near.0)
+}
+
 test "a fleck is found where the hammer has left it" {
   (homes, id) = (pour(), each(0, 31_337, 99_999))
   blows = List.filled(10, blow_at(homes[id].x - 30_000, homes[id].y))
-  expect fleck_at(homes[id].point().plus(Point { x: 0.03, y: 0.0 }), homes, blows) == id
-  expect fleck_at(Point { x: 0.9, y: 0.9 }, homes, blows) is none
+  expect nearest_fleck(homes[id].point().plus(Point { x: 0.03, y: 0.0 }), homes, blows) == id
+  expect nearest_fleck(Point { x: 0.9, y: 0.9 }, homes, blows) is none
 }
 
 // In a sample of every gong's flecks, this gong's were hammered furthest.
@@ -49,6 +53,6 @@ test "the quick search finds the fleck that following all of them does" {
   rim = Point { x: 0.0, y: -1.005 }
   for point in [furthest.point(), furthest.home.point(), Point { x: -0.123, y: 0.456 }, rim] {
     nearest = sheet.flecks.min_by(fleck => fleck.point().distance_to(point))
-    expect fleck_at(point, homes, blows).map(id => sheet.flecks[id]) == nearest
+    expect nearest_fleck(point, homes, blows).map(id => sheet.flecks[id]) == nearest
   }
 }

@@ -20,6 +20,11 @@ pub fn corners(cut: Int) -> List<Point> {
   })
 }
 
+// Whether a cut whose middle is at `middle` has paper at `point`.
+pub fn covers(cut: Int, middle: Point, point: Point) -> Bool {
+  depth_inside(edges(corners(cut)), point.x - middle.x, point.y - middle.y, 1.0) >= 0.0
+}
+
 // One pixel takes `paper` of the fleck's color and keeps `beneath` of its own, both out of 256.
 pub data Dab { paper: u16, beneath: u16 }
 

@@ -1,10 +1,9 @@
 // Checks what's picked against the painter's own pixels.
 import ../bronze/casting { cast }
-import ../bronze/flecks { Fleck, FleckId, Sheet, fleck_at, pour }
+import ../bronze/flecks { Fleck, Sheet, pour }
 import ../bronze/instant { Instant }
-import ../bronze/point { Point, Spot }
 import ../bronze/smith { plan_blows }
-import ../bronze/tremble { Mix, Vibration }
+import ../bronze/tremble { Mix }
 import ./camera { Camera }
 import ./painter { Light, paint }
 
@@ -44,15 +43,20 @@ test "wherever there's paper, the fleck that's picked is the one that shows" {
   trembles = Vibration(pairs, places).trembles(mix, phases)
   light = Light { sieve, trembles, trembles_above: trembles, heat: 0.0 }
   var on_paper = 0
-  for step in 0..80 {
-    point = Point.polar(0.0125 * F64(step), 2.4 * F64(step))
+  for step in 0..250 {
+    point = Point.polar(0.004 * F64(step), 2.4 * F64(step))
     camera = peephole(point)
-    id = fleck_at(point, homes, blows[..struck]) else panic("that's on the gong")
+    scene = Scene { camera, struck, phases, mix, sieve, heat: 0.0 }
+    id = fleck_at(point, homes, pairs, blows, scene) else panic("that's on the gong")
     plain = paint(camera, sheet.flecks, Light { ..light, sieve: 0 })
-    if plain.chunks(4).any(pixel => pixel[0] <= 13) { continue }
+    if plain.chunks(4).any(pixel => pixel[0] <= 13) {
+      expect sheet.flecks[id].point().distance_to(point) < 0.007
+      continue
+    }
+
     expect shows(id, camera, sheet.flecks, light)
     on_paper += 1
   }
 
-  expect on_paper > 60
+  expect on_paper > 200
 }
