@@ -21,6 +21,14 @@ test "the main button leads from the pour to the stare, and on to another gong" 
   expect tab.value("Blow") == "0" and tab.value("Gong number") != "7"
 }
 
+test "a double click sets the smith to work, and doesn't stop him again" {
+  tab = open_gong()
+  slide(tab, "Sieve", 67)
+  tab.double_click("Let the smith tune it")
+  wait(1s)
+  expect tab.value("Blow") == "11"
+}
+
 test "moving the sieve by hand stops it sliding by itself" {
   tab = open_gong()
   tab.click("Sieve out the trembling")
