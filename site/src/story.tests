@@ -29,6 +29,29 @@ test "a double click sets the smith to work, and doesn't stop him again" {
   expect tab.value("Blow") == "11"
 }
 
+// The sieve and the blow at which a step is offered, and the step that follows it.
+table setup_for(step: Step) -> (Int, Int, Step) {
+  :sieve  => (0, 9, :tune)
+  :loosen => (95, 9, :tune)
+  :tune   => (67, 363, :pour)
+  :rest   => (67, 9, :tune)
+  :pour   => (67, 364, :tune)
+}
+
+test "a double click takes just one step, whichever it is" {
+  set_time_limit(120s)
+  step = Step.all[each(0..Step.all.size)]
+  (sieve, blow, following) = setup_for(step)
+  tab = open_gong()
+  tab.set_frame_rate(1)
+  tab.type("Sieve", "{sieve}")
+  tab.type("Blow", "{blow}")
+  if step == :rest { tab.click("Hammer") }
+  tab.double_click(step.label)
+  wait(4s)
+  expect tab.is_visible(following.label)
+}
+
 test "moving the sieve by hand stops it sliding by itself" {
   tab = open_gong()
   tab.click("Sieve out the trembling")
