@@ -67,12 +67,11 @@ fn take_next_step() {
 pub view Story() {
   <section class="story">
     <p role="status">{words(@reached)}</p>
-    // The button ignores presses while the sieve slides, so that a double click takes just one
-    // step.
+    // A double click takes just one step.
     <button
       class="primary"
       aria-disabled={sifting.sift.running}
-      on.click={if not sifting.sift.running { take_next_step() }}
+      on.click={if event.click_count < 2 and not sifting.sift.running { take_next_step() }}
     >
       {@next_step.label}
     </button>
