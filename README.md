@@ -43,8 +43,9 @@ No proof covers the views, or the glue that hands the page's state to the proved
 - Only tested: that going back gives the painter those same things, at blow 0 too, and that the canvas then has the same colors at a spread of places.
 
 **The mask comes from the vibration alone.**
-- Proved: the sieve never keeps a fleck while taking a calmer one, and a finer sieve never gives one back. An open sieve keeps them all.
-- Only tested: the trembles themselves, against playing all fourteen tones as sine waves, that a fleck is lit or dark by its own tremble, that a damped overtone has no say, and that the mask is mirrored.
+- Proved: the trembles that the painter sieves, and that are counted, are just the vibration's at the scene's phases.
+- Proved: with trembles graded in 256 steps, the sieve never keeps a fleck while taking a calmer one, and a finer sieve never gives one back. An open sieve keeps them all.
+- Only tested: the trembles themselves, against playing all fourteen tones as sine waves, that a wider swing never gets a calmer grade, that a fleck is lit or dark by its own tremble, that a damped overtone has no say, and that the mask is mirrored.
 - Only tested: pupils, eye holes and a mouth. `stet test` tries 24 seeds, and slow/every_gong.stet tries all 9,999.
 
 **It moves exactly as fast as the tones beat.**
@@ -55,7 +56,7 @@ No proof covers the views, or the glue that hands the page's state to the proved
 - The claims about phases assume that their arithmetic doesn't overflow. Time is counted from frame to frame, so a press counts from the frame before it. A slow frame counts in full, and time stops while the tab is hidden.
 
 **The sound is the tones that move the face.** Silence it, Freeze and hiding the tab each quiet it.
-- Proved: while the sound is off no overtone is cued to play, and while it's on, just the chosen ones are.
+- Proved: while the sound is off no overtone is cued to play, and while it's on, just the chosen ones are. Each cue has its overtone's beat and phase at the instant that it's made for.
 - Only tested: that each control sends those cues, with the picture's beats and phases, and the samples that are made from them. test/playback.py checks which pitches the built page really plays in Chromium. Nobody has listened to it.
 - Only tested: that the sound stays in step with the face. It's cued afresh twice a second. slow/in_step.js checks that it lags by at most 100 ms, once it has settled after a pour, a dropout or a stall. That leaves out the loudspeaker's own delay.
 

@@ -55,3 +55,11 @@ test "an overtone that's left out has no say" {
     }
   }
 }
+
+test "a wider swing never gets a calmer grade" (a: u16, b: u16) {
+  (calm, wild) = (F64(min(a, b)) / 10_000.0, F64(max(a, b)) / 10_000.0)
+  expect graded(calm * calm) <= graded(wild * wild)
+}
+
+// Rounding can leave two tones that cancel with a little less than no energy.
+expect [-1e-18, 0.0, 0.5, 1e9].map(graded) == [0, 0, 181, 255]

@@ -14,6 +14,12 @@ pub fn cues_at(blows: [Blow], now: Instant, mix: Mix, is_on: Bool) -> List<Cue> 
   require now.struck <= blows.size
   claim result.size == 7
 
+  // Each beats as the picture does.
+  claim every overtone: Overtone {
+    result[Int(overtone)].beat == beat(blows, now.struck, overtone)
+      and result[Int(overtone)].phase == phase(blows, now.struck, overtone, now.rung_ms)
+  }
+
   // Nothing sounds while it's off. While it's on, just what has been chosen does.
   claim every overtone: Overtone {
     result[Int(overtone)].is_heard == match mix {

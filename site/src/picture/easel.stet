@@ -50,6 +50,11 @@ export fn Easel.paint(edit self, scene: Scene) -> Picture {
     flecks == @sheet.flecks and pixels == result.pixels
   }
 
+  // The mask and its count both come from the vibration at the scene's phases, and nothing else.
+  spec shaken = (old @vibration).trembles(scene.mix, scene.phases)
+  claim before painter.paint(_, _, lit_by) { lit_by.trembles == shaken and lit_by.sieve == scene.sieve }
+  claim result.count == tally(scene.sieve, shaken)
+
   @sheet.go_to(scene.struck)
   trembles = @vibration.trembles(scene.mix, scene.phases)
   trembles_above = @vibration_above.trembles(scene.mix, scene.phases)
