@@ -63,9 +63,9 @@ No proof covers the views, or the glue that hands the page's state to the proved
 **A fleck lights up every blow that moves it.**
 - Proved: its list has each blow that changes its place, and no other, and says rightly which have landed. A blow moves nothing that was poured outside its dent.
 - Proved: drawing the list draws a dent and a number for each of its blows, and no other dent. The proof stops at the calls of `draw_dent` and `draw_number`.
-- Only tested: that a click picks the paper that shows under the pointer, or in a gap a fleck beside it, the stops on its trail, the list in the panel and on the strip, and each ring and ray of one fleck, which are read off the canvas.
+- Only tested: that a click picks the paper that shows under the pointer, or in a gap a fleck beside it, the stops on its trail, the list in the panel and on the strip, and each ring, ray and number's lozenge of one fleck, which are read off the canvas.
 - Only tested: that every number is on the stage, and clear of the others and of the zoom buttons, for up to 40 numbers on a stage of 290 pixels or more. One that has no room on its ray goes to the nearest clear place, so they gather at the edge if you pan away.
-- Checked only by eye: how the numbers, the trail and a blow's flash look on the canvas.
+- Checked only by eye: how the digits, the trail and a blow's flash look on the canvas.
 
 ## The code
 

@@ -5,6 +5,8 @@ import ./bronze/flecks { hammered }
 import ./bronze/point { Spot }
 import ./bronze/smith { plan_blows }
 import ./looking { color_of, open_gong, pixel_of, slide }
+import ./picture/camera { Camera, to_pixels }
+import ./picture/labels { place_labels }
 
 with test_tabs
 
@@ -86,6 +88,18 @@ fn line_through(tab: BrowserTab, points: [Point], fleck: Point, scale: F64) -> L
   if median > 45 { :bright } else if median > 12 { :faint } else { :missing }
 }
 
+fn close_up_on(tab: BrowserTab, point: Point) -> Camera {
+  box = tab.bounding_box(css("#gong"))
+  radius = 32.0 * min(box.width, box.height) / 2.14
+  Camera {
+    width: to_pixels(box.width),
+    height: to_pixels(box.height),
+    middle_x: box.width / 2.0 - point.x * radius,
+    middle_y: box.height / 2.0 + point.y * radius,
+    radius,
+  }
+}
+
 test "the canvas has a ray and a ring for each blow that moves the fleck, faint until it lands" {
   set_time_limit(180s)
   tab = open_gong("/?gong=3")
@@ -115,6 +129,14 @@ test "the canvas has a ray and a ring for each blow that moves the fleck, faint 
     angle = (blow.at.point().x - fleck.x).atan2(blow.at.point().y - fleck.y)
     ray = List.filled_by(5, step => fleck.plus(Point.polar(0.01 + 0.002 * F64(step), angle)))
     expect line_through(tab, ray, fleck, 32.0) == line
+  }
+
+  // Each number is on a lozenge, which is verdigris once its blow has landed.
+  numbered = nearby.filter(near => near.1 != :missing)
+  dents = numbered.map(near => near.0.at.point())
+  for index, (x, y) in place_labels(close_up_on(tab, fleck), fleck, dents) {
+    color = tab.color_at(css("#gong"), x, y - 7.0)
+    expect if numbered[index].1 == :bright { color == verdigris } else { color.g < 30 }
   }
 
   tab.click("See the dents")
