@@ -10,6 +10,13 @@ It's a web page written in Stet. Stet's pages are experimental, and this one has
     stet build slow/every_gong.stet && tmp/every_gong    # after changing the bronze
     stet build && SITE=site/tmp/site test/playback.py slow/in_step.js    # or the sound
 
+## Open questions
+
+- **May the face jump when Hammer is pressed?** It does, so that a blow always looks the same: up to about 14,000 flecks of gong 7 changed sides at once in a trial. Carrying the motion on instead would make a blow's picture depend on how long the smith had rested.
+- **Is a blow's picture its first frame?** Going back restores that one, and the same motion from there. The alternative is to remember where each blow was left.
+- **May the mould favor faces?** It puts its flaws where a face needs them (see The bronze). Flaws at random would give mirrored lace, with no promise of eyes.
+- **Should two captions be more exact?** "Hardly a fleck" starts at a sieve of 81, where a third can still hold on. A fleck that has moved under 0.05 mm is said to have moved "0.0 mm".
+
 ## Using it
 
 The gold button leads you through. Or go your own way:
@@ -46,11 +53,11 @@ No proof covers the views, or the glue that hands the page's state to the proved
 - Proved: the trembles that the painter sieves, and that are counted, are just the vibration's at the scene's phases.
 - Proved: with trembles graded in 256 steps, the sieve never keeps a fleck while taking a calmer one, and a finer sieve never gives one back. An open sieve keeps them all.
 - Only tested: the trembles themselves, against playing all fourteen tones as sine waves, that a wider swing never gets a calmer grade, that a fleck is lit or dark by its own tremble, that a damped overtone has no say, and that the mask is mirrored.
-- Only tested: pupils, eye holes and a mouth. `stet test` tries 24 seeds, and slow/every_gong.stet tries all 9,999.
+- Only tested: pupils, eye holes and a mouth. `stet test` tries 24 seeds, and slow/every_gong.stet tries all 9,999, leaving out the corners of the mouth.
 
 **It moves exactly as fast as the tones beat.**
 - Proved: over any rest, and in each millisecond of the smith's work, each overtone's phase moves by just what its sharp tone gains on its true one. While he works, no time is lost and no phase jumps as a blow lands.
-- Proved: pressing Hammer lands the next blow at once, and there the phases do jump. They lose just what was rung since the last blow, and gain the usual 100 ms. If a rest carried over, that blow would look different each time, and the last wouldn't leave the tones in step.
+- Proved: pressing Hammer lands the next blow at once, and there the phases do jump. They lose just what was rung since the last blow, and gain the usual 100 ms. If a rest carried over, that blow would look different each time, and the last wouldn't leave the tones in step. After the last blow, Hammer starts over from the pour.
 - Proved: each blow slows one beat and quickens none. Some beat is left until the last blow, and after it every phase stays at zero.
 - Only tested: that the page follows those phases. Its listed tones and its exact count of kept flecks are compared with a plain model of all seven overtones, through resting, hammering, a freeze, a hidden tab and a new pour. Each thumbnail is compared at one pixel. That the smith is never over 100 ms from his last blow while he works, which the first proof starts from, is checked throughout the page tests.
 - The claims about phases assume that their arithmetic doesn't overflow. Time is counted from frame to frame, so a press counts from the frame before it. A slow frame counts in full, and time stops while the tab is hidden.
@@ -63,6 +70,7 @@ No proof covers the views, or the glue that hands the page's state to the proved
 **A fleck lights up every blow that moves it.**
 - Proved: its list has each blow that changes its place, and no other, and says rightly which have landed. A blow moves nothing that was poured outside its dent.
 - Proved: drawing the list draws a dent and a number for each of its blows, and no other dent. The proof stops at the calls of `draw_dent` and `draw_number`.
+- Only tested: that a blow moves the flecks inside its dent, and how far. The proofs would hold if it moved none.
 - Only tested: that a click picks the paper that shows under the pointer, or in a gap a fleck beside it, the stops on its trail, the list in the panel and on the strip, and each ring, ray and number's lozenge of one fleck, which are read off the canvas.
 - Only tested: that every number is on the stage, and clear of the others and of the zoom buttons, for up to 40 numbers on a stage of 290 pixels or more. One that has no room on its ray goes to the nearest clear place, so they gather at the edge if you pan away.
 - Checked only by eye: how the digits, the trail and a blow's flash look on the canvas.
