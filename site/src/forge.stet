@@ -66,7 +66,9 @@ pub fn set_mix(new_mix: Mix) { @mix = new_mix }
 pub fn rest() { @pace = :ringing }
 pub fn freeze() { @pace = :frozen }
 
-task watch_the_tab { document.on_visibilitychange(_ => @is_hidden = document.hidden) }
+task watch_the_tab {
+  document.on_visibilitychange(_ => @is_hidden = document.hidden)
+}
 
 // The beats go by the clock and not by the frame, so a slow screen doesn't slow them.
 task keep_time {

@@ -52,7 +52,10 @@ export fn Easel.paint(edit self, scene: Scene) -> Picture {
 
   // The mask and its count both come from the vibration at the scene's phases, and nothing else.
   spec shaken = (old @vibration).trembles(scene.mix, scene.phases)
-  claim before painter.paint(_, _, lit_by) { lit_by.trembles == shaken and lit_by.sieve == scene.sieve }
+  claim before painter.paint(_, _, lit_by) {
+    lit_by.trembles == shaken and lit_by.sieve == scene.sieve
+  }
+
   claim result.count == tally(scene.sieve, shaken)
 
   @sheet.go_to(scene.struck)
