@@ -10,13 +10,6 @@ It's a web page written in Stet. Stet's pages are experimental, and this one has
     stet build slow/every_gong.stet && tmp/every_gong    # after changing the bronze
     stet build && SITE=site/tmp/site test/playback.py slow/in_step.js    # or the sound
 
-## Open questions
-
-- **May the face jump when Hammer is pressed?** It does, so that a blow always looks the same: up to about 14,000 flecks of gong 7 changed sides at once in a trial. Carrying the motion on instead would make a blow's picture depend on how long the smith had rested.
-- **Is a blow's picture its first frame?** Going back restores that one, and the same motion from there. The alternative is to remember where each blow was left.
-- **May the mould favor faces?** It puts its flaws where a face needs them (see The bronze). Flaws at random would give mirrored lace, with no promise of eyes.
-- **Should two captions be more exact?** "Hardly a fleck" starts at a sieve of 81, where a third can still hold on. A fleck that has moved under 0.05 mm is said to have moved "0.0 mm".
-
 ## Using it
 
 The gold button leads you through. Or go your own way:
@@ -45,17 +38,17 @@ No proof covers the views, or the glue that hands the page's state to the proved
 - Proved: every frame pastes each fleck, with its own cut and where it lies, and makes just 100,000 pastes. The proof stops at the call of `Collage.paste`.
 - Only tested: that a paste colors the right pixels. A test lays all 100,000 flecks apart and finds each in the picture, dimmed if it's sieved. No cut vanishes on a tiny stage.
 
-**Going back to a blow restores the same picture.** The gong rings afresh from that blow, so the same motion starts over. Freeze holds its first frame. Blow 0 is the pour, so it comes back orange and cools again. Every later blow is cold.
+**Going back to a blow restores the same picture.** A blow's picture is its first frame, which Freeze holds. The gong rings afresh from there, so the same motion starts over. Blow 0 is the pour, so it comes back orange and cools again. Every later blow is cold.
 - Proved: where each fleck lies depends only on which blows have landed, however you got there. Given the same blow, phases, heat, view and controls, the flecks' pixels are identical, whatever was painted in between.
 - Only tested: that going back gives the painter those same things, at blow 0 too, and that the canvas then has the same colors at a spread of places.
 
-**The mask comes from the vibration alone.**
+**The mask comes from the vibration alone.** The mould may favor faces, so long as the sieve sees only trembles.
 - Proved: the trembles that the painter sieves, and that are counted, are just the vibration's at the scene's phases.
 - Proved: with trembles graded in 256 steps, the sieve never keeps a fleck while taking a calmer one, and a finer sieve never gives one back. An open sieve keeps them all.
 - Only tested: the trembles themselves, against playing all fourteen tones as sine waves, that a wider swing never gets a calmer grade, that a fleck is lit or dark by its own tremble, that a damped overtone has no say, and that the mask is mirrored.
 - Only tested: pupils, eye holes and a mouth. `stet test` tries 24 seeds, and slow/every_gong.stet tries all 9,999, leaving out the corners of the mouth.
 
-**It moves exactly as fast as the tones beat.**
+**It moves exactly as fast as the tones beat.** The face may jump when Hammer is pressed, since a struck gong rings afresh.
 - Proved: over any rest, and in each millisecond of the smith's work, each overtone's phase moves by just what its sharp tone gains on its true one. While he works, no time is lost and no phase jumps as a blow lands.
 - Proved: pressing Hammer lands the next blow at once, and there the phases do jump. They lose just what was rung since the last blow, and gain the usual 100 ms. If a rest carried over, that blow would look different each time, and the last wouldn't leave the tones in step. After the last blow, Hammer starts over from the pour.
 - Proved: each blow slows one beat and quickens none. Some beat is left until the last blow, and after it every phase stays at zero.
