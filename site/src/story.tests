@@ -74,3 +74,20 @@ test "a sieve that's too coarse or too fine for a face says so, and the button p
   wait(3_500ms)
   expect tab.value("Sieve") == "67"
 }
+
+const worn_away =
+  "So fine a sieve wears the face away. Slide it back, and the flecks will all return."
+
+test "a fine sieve's caption is true whether two fifths of the flecks hold on, or none" {
+  tab = open_gong("/?gong=311")
+  slide(tab, "Blow", 364)
+  for (setting, kept) in [(81, 39_986), (100, 0)] {
+    slide(tab, "Sieve", setting)
+    expect counts(tab)[0] == kept and tab.is_visible("Loosen the sieve")
+    expect tab.texts(role(:status)) == [worn_away]
+  }
+
+  slide(tab, "Sieve", 80)
+  expect counts(tab)[0] == 42_530
+  expect tab.texts(role(:status))[0].starts_with("The last blow has landed")
+}
