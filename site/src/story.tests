@@ -1,4 +1,4 @@
-import test_tabs { role, wait }
+import test_tabs { css, role, wait }
 import ./looking { counts, open_gong, slide }
 
 with test_tabs
@@ -90,4 +90,26 @@ test "a fine sieve's caption is true whether two fifths of the flecks hold on, o
   slide(tab, "Sieve", 80)
   expect counts(tab)[0] == 42_530
   expect tab.texts(role(:status))[0].starts_with("The last blow has landed")
+}
+
+test "wherever the sieve is called too fine, the counts do just what the caption says" {
+  set_time_limit(120s)
+  tab = open_gong()
+  tab.click("Freeze")
+  if each(false, true) {
+    tab.click(css(".layer", showing: "Lace"))
+    tab.click("The rest")
+  }
+
+  for blow in [0, 150, 364] {
+    tab.type("Blow", "{blow}")
+    kept = [80, 81, 90, 100, 0].map(setting => {
+      slide(tab, "Sieve", setting)
+      expect tab.is_visible("Loosen the sieve") == (setting > 80)
+      expect (tab.texts(role(:status)) == [worn_away]) == (setting > 80)
+      counts(tab)[0]
+    })
+
+    expect kept[0] > kept[1] > kept[2] > kept[3] and kept[4] == 100_000
+  }
 }
