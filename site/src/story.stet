@@ -25,7 +25,7 @@ fn current_chapter() -> Chapter {
 table words(chapter: Chapter) -> Str {
   :hot          => "A hundred thousand flecks of bronze, still glowing from the pour. The note is sour, and something in it is moving."
   :plain        => "It looks like a plain brown disc. But as it rings, some of its flecks tremble far more than the rest."
-  :bare         => "Hardly a fleck is still enough for so fine a sieve. Slide it back, and they'll all return."
+  :bare         => "So fine a sieve wears the face away. Slide it back, and the flecks will all return."
   :coarse       => "The wildest flecks are the first to go. A finer sieve will show what the rest are hiding."
   :layer        => "One overtone rings alone, and shakes just its own layer of the face loose."
   :peeled       => "One overtone is damped. This is the face with that layer peeled away."

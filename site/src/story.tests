@@ -66,7 +66,7 @@ test "a sieve that's too coarse or too fine for a face says so, and the button p
   tab.click("Freeze")
   (setting, said, button) = each(
     (20, "A finer sieve", "Sieve out the trembling"),
-    (95, "Hardly a fleck", "Loosen the sieve"),
+    (95, "So fine a sieve", "Loosen the sieve"),
   )
   slide(tab, "Sieve", setting)
   expect tab.has_text(role(:status), said)
