@@ -62,6 +62,26 @@ test "a click zooms to the fleck under it, and lights the blows whose dents it l
   expect tab.has_text(css(".history"), "It lies where it was poured")
 }
 
+fn follow_fleck_4() -> BrowserTab {
+  tab = open_gong("/?gong=44")
+  tab.click("Freeze")
+  tab.press_in(css("#gong"), "enter")
+  expect heading(tab) == "Fleck 4"
+  tab
+}
+
+test "a fleck that has barely moved isn't said to have moved 0.0 mm" {
+  tab = follow_fleck_4()
+  for (blow, history) in [
+    (6, "1 blow has moved it less than 0.1 mm, with 11 to come."),
+    (19, "2 blows have moved it 0.5 mm, with 10 to come."),
+    (364, "12 blows have moved it 0.7 mm."),
+  ] {
+    slide(tab, "Blow", blow)
+    expect tab.texts(css(".history")) == [history]
+  }
+}
+
 test "close up, a click picks the paper that's on top" {
   tab = open_gong()
   tab.click("Freeze")
