@@ -7,6 +7,7 @@ import ./picture/marks { LitBlow, Spotlight }
 import ./picture/painter { cut_of }
 import ./picture/picking { fleck_at }
 import ./viewport
+import ./wording { distance_in_words }
 
 const close_up = 32.0
 
@@ -76,7 +77,7 @@ view History(spotlight: Spotlight) {
     } else if @landed.is_empty() {
       "It lies where it was poured, with {@to_come.with_noun("blow", "blows")} to come."
     } else {
-      "{@landed.size.with_noun("blow has", "blows have")} moved it {@millimeters.to_fixed(1)} mm"
+      "{@landed.size.with_noun("blow has", "blows have")} moved it {distance_in_words(@millimeters)}"
       if @to_come > 0 { ", with {@to_come} to come." } else { "." }
     }
   </p>
