@@ -8,7 +8,9 @@ pub fn beat_in_words(millihertz: Int) -> Text {
   "beats every {seconds.to_fixed(if seconds < 10.0 { 2 } else { 0 })} s"
 }
 
-pub fn distance_in_words(millimeters: F64) -> Text { "{millimeters.to_fixed(1)} mm" }
+pub fn distance_in_words(millimeters: F64) -> Text {
+  if millimeters < 0.05 { "less than 0.1 mm" } else { "{millimeters.to_fixed(1)} mm" }
+}
 
 expect hertz(440_050) == "440.050"
 
