@@ -1,5 +1,6 @@
 import test_tabs { css, wait }
-import ./looking { counts, glimpse, open_gong, slide, wait_for_a_frame }
+import ./bronze/point { Point }
+import ./looking { color_of, counts, glimpse, open_gong, slide, wait_for_a_frame }
 
 with test_tabs
 
@@ -67,6 +68,38 @@ test "the smith hammers, rests, stops at the last blow, and can start over" {
   expect tab.value("Blow") == "364" and tab.is_disabled("Next blow")
   tab.click("Hammer")
   expect tab.value("Blow") == "0"
+}
+
+test "Hammer starts over at blow 1, cold, and is back at the same picture after 36.3 seconds" {
+  set_time_limit(180s)
+  tab = open_gong("/?gong=311")
+
+  // Only the pour's glow lights this place, which is just off the rim.
+  halo = Point { x: 0.0, y: 1.04 }
+  expect color_of(tab, halo).r > 30
+  slide(tab, "Sieve", 67)
+  slide(tab, "Blow", 364)
+  wait(1s)
+  tuned = (glimpse(tab), counts(tab))
+
+  tab.set_frame_rate(20)
+  wait(500ms)
+  tab.click("Hammer")
+  expect tab.value("Blow") == "1"
+  for _ in 0..4 {
+    wait(50ms)
+    expect color_of(tab, halo).r == 13
+  }
+
+  tab.set_frame_rate(1)
+  wait(35s)
+  tab.set_frame_rate(20)
+  wait(1_050ms)
+  expect tab.value("Blow") == "363"
+  wait(50ms)
+  expect tab.value("Blow") == "364"
+  wait(500ms)  // The blow's flash fades.
+  expect (glimpse(tab), counts(tab)) == tuned
 }
 
 test "the smith waits while the tab is hidden" {
