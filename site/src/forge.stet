@@ -36,6 +36,9 @@ pub live is_running = @pace != :frozen and not @is_hidden
 // The proof that the smith works in time starts from this.
 tested claim if @pace == :hammering { @now.rung_ms < ms_per_blow and @now.struck < blow_count }
 
+// The gong never glows while he works.
+tested claim if @pace == :hammering { @heat == 0.0 }
+
 fn seed_in_address() -> Seed? { Seed.of(try router.query("gong")?.to_int()) }
 
 pub fn pour(new_seed: Seed) {

@@ -43,6 +43,9 @@ pub fn Instant.ring(edit self, ms: Size) {
 pub fn Instant.take_up_hammer(edit self) {
   claim @struck == (old @struck + 1) % 365 and @rung_ms == 0
 
+  // The hammer chills a hot gong, and never heats a cold one.
+  claim @heat() == 0.0
+
   self = if @struck == blow_count { poured } else { Instant { struck: @struck + 1 } }
 }
 
