@@ -40,7 +40,7 @@ No proof covers the views, or the glue that hands the page's state to the proved
 
 **Going back to a blow restores the same picture.** A blow's picture is its first frame, which Freeze holds. The gong rings afresh from there, so the same motion starts over. Blow 0 is the pour, so it comes back orange and cools again. Every later blow is cold.
 - Proved: where each fleck lies depends only on which blows have landed, however you got there. Given the same blow, phases, heat, view and controls, the flecks' pixels are identical, whatever was painted in between.
-- Only tested: that going back gives the painter those same things, at blow 0 too, and that the canvas then has the same colors at a spread of places.
+- Only tested: that going back gives the painter those same things, at blow 0 and after starting over too, and that the canvas then has the same colors at a spread of places.
 
 **The mask comes from the vibration alone.** The mould may favor faces, so long as the sieve sees only trembles.
 - Proved: the trembles that the painter sieves, and that are counted, are just the vibration's at the scene's phases.
@@ -50,7 +50,7 @@ No proof covers the views, or the glue that hands the page's state to the proved
 
 **It moves exactly as fast as the tones beat.** The face may jump when Hammer is pressed, since a struck gong rings afresh.
 - Proved: over any rest, and in each millisecond of the smith's work, each overtone's phase moves by just what its sharp tone gains on its true one. While he works, no time is lost and no phase jumps as a blow lands.
-- Proved: pressing Hammer lands the next blow at once, and there the phases do jump. They lose just what was rung since the last blow, and gain the usual 100 ms. If a rest carried over, that blow would look different each time, and the last wouldn't leave the tones in step. After the last blow, Hammer starts over from the pour.
+- Proved: pressing Hammer lands the next blow at once, and there the phases do jump. They lose just what was rung since the last blow, and gain the usual 100 ms. If a rest carried over, that blow would look different each time, and the last wouldn't leave the tones in step. After the last blow, Hammer starts over at blow 1. Wherever it's pressed, it leaves the gong cold.
 - Proved: each blow slows one beat and quickens none. Some beat is left until the last blow, and after it every phase stays at zero.
 - Only tested: that the page follows those phases. Its listed tones and its exact count of kept flecks are compared with a plain model of all seven overtones, through resting, hammering, a freeze, a hidden tab and a new pour. Each thumbnail is compared at one pixel. That the smith is never over 100 ms from his last blow while he works, which the first proof starts from, is checked throughout the page tests.
 - The claims about phases assume that their arithmetic doesn't overflow. Time is counted from frame to frame, so a press counts from the frame before it. A slow frame counts in full, and time stops while the tab is hidden.

@@ -23,7 +23,8 @@ task give_cues {
   var last_blow = forge.struck
   loop {
     sent = @setting
-    is_new_blow = @is_heard and forge.struck > last_blow
+    has_started_over = forge.pace == :hammering and forge.struck < last_blow
+    is_new_blow = @is_heard and (forge.struck > last_blow or has_started_over)
     force = if is_new_blow { forge.blows[forge.struck - 1].force } else { 0 }
     last_blow = forge.struck
     Speaker.follow(cues_at(forge.blows, forge.now, forge.mix, @is_heard), force)

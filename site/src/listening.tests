@@ -98,6 +98,19 @@ test "a blow knocks as hard as it lands, but not in silence or when it's taken b
   expect knocks() == [blows[1].force, blows[2].force]
 }
 
+test "the first blow knocks when the smith starts over, but not when you go back to it"
+    with Speaker = FakeSpeaker {} {
+  (tab, blows) = (open_gong(), plan_blows(cast(7), 7))
+  tab.type("Blow", "364")
+  tab.click("Hear it ring")
+  tab.click("Hammer")
+  expect knocks() == [blows[0].force]
+  wait(500ms)
+  heard = knocks()
+  tab.type("Blow", "1")
+  expect knocks() == heard
+}
+
 // So whatever puts the sound out of step can't keep it there.
 test "while the gong rings, the sound's cues are never half a second old"
     with Speaker = FakeSpeaker {} {

@@ -67,7 +67,7 @@ test "the smith hammers, rests, stops at the last blow, and can start over" {
   wait(2s)
   expect tab.value("Blow") == "364" and tab.is_disabled("Next blow")
   tab.click("Hammer")
-  expect tab.value("Blow") == "0"
+  expect tab.value("Blow") == "1"
 }
 
 test "Hammer starts over at blow 1, cold, and is back at the same picture after 36.3 seconds" {

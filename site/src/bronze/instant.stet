@@ -39,14 +39,14 @@ pub fn Instant.ring(edit self, ms: Size) {
   @rung_ms += ms
 }
 
-// The smith takes up his hammer, and lands the next blow at once, or starts over if there's none.
+// The smith takes up his hammer, and lands the next blow at once, or the first if there's none.
 pub fn Instant.take_up_hammer(edit self) {
-  claim @struck == (old @struck + 1) % 365 and @rung_ms == 0
+  claim @struck == old @struck % 364 + 1 and @rung_ms == 0
 
   // The hammer chills a hot gong, and never heats a cold one.
   claim @heat() == 0.0
 
-  self = if @struck == blow_count { poured } else { Instant { struck: @struck + 1 } }
+  self = Instant { struck: if @struck == blow_count { 1 } else { @struck + 1 } }
 }
 
 // Time passes while the smith works.
