@@ -1,5 +1,5 @@
 import test_tabs { css, role, wait }
-import ./looking { counts, open_gong, slide }
+import ./looking { counts, glimpse, open_gong, slide, wait_for_a_frame }
 
 with test_tabs
 
@@ -19,6 +19,19 @@ test "the main button leads from the pour to the stare, and on to another gong" 
   expect tab.has_text(role(:status), "straight at you")
   tab.click("Pour another gong")
   expect tab.value("Blow") == "0" and tab.value("Gong number") != "7"
+}
+
+test "the main button pours a plain glowing disc, with one click or two" {
+  set_time_limit(120s)
+  tab = open_gong()
+  tab.type("Sieve", "67")
+  slide(tab, "Blow", 364)
+  if each(1, 2) == 1 { tab.click(Step.pour.label) } else { tab.double_click(Step.pour.label) }
+  wait(500ms)
+  expect tab.value("Gong number") != "7" and tab.value("Blow") == "0"
+  expect tab.value("Sieve") == "0" and counts(tab) == [100_000, 0, 100_000]
+  expect tab.is_visible("Sieve out the trembling")
+  expect glimpse(tab).all(color => color.r > 190 and color.b < 60)
 }
 
 test "a double click sets the smith to work, and doesn't stop him again" {
