@@ -1,4 +1,4 @@
-import test_tabs { css, role, wait }
+import test_tabs { BrowserTab, TestColor, css, role, wait }
 import ./looking { counts, glimpse, open_gong, slide, wait_for_a_frame }
 
 with test_tabs
@@ -32,6 +32,30 @@ test "the main button pours a plain glowing disc, with one click or two" {
   expect tab.value("Sieve") == "0" and counts(tab) == [100_000, 0, 100_000]
   expect tab.is_visible("Sieve out the trembling")
   expect glimpse(tab).all(color => color.r > 190 and color.b < 60)
+}
+
+fn frozen_page(tab: BrowserTab) -> (Text, List<TestColor>) {
+  tab.click("Freeze")
+  wait(2s)  // Any zoom flies back out.
+  (tab.screen(), glimpse(tab))
+}
+
+test "every way to pour leaves the page as a new visit would, but Pour and Any keep the sieve" {
+  set_time_limit(180s)
+  (button, sieve) = each((Step.pour.label, "0"), ("Pour", "67"), ("Any", "67"))
+  tab = open_gong()
+  tab.type("Sieve", "67")
+  tab.type("Blow", "364")
+  tab.click(css(".layer", showing: "Eyes"))
+  tab.click("Pick one for me")
+  tab.click("Freeze")
+  tab.type("Gong number", "42")
+  tab.click(button)
+  poured = frozen_page(tab)
+
+  tab.reload()
+  tab.type("Sieve", sieve)
+  expect poured == frozen_page(tab)
 }
 
 test "a double click sets the smith to work, and doesn't stop him again" {
