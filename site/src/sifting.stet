@@ -9,6 +9,7 @@ pub var setting: Sieve = 0
 var counted = Tally { kept: fleck_count, sieved: 0 }
 
 pub fn report(count: Tally) { @counted = count }
+pub fn open() { @setting = 0 }
 
 // Slides the sieve to where the mask shows, quickly at first and then slowly.
 pub action sift() {

@@ -60,7 +60,10 @@ fn take_next_step() {
     :sieve | :loosen => sifting.sift()
     :tune => forge.hammer()
     :rest => forge.rest()
-    :pour => forge.pour_another()
+    :pour => {
+      forge.pour_another()
+      sifting.open()
+    }
   }
 }
 

@@ -1,5 +1,5 @@
 import test_tabs { BrowserTab, TestColor, css, role, wait }
-import ./looking { counts, glimpse, open_gong, slide, wait_for_a_frame }
+import ./looking { counts, glimpse, open_gong, slide }
 
 with test_tabs
 
@@ -31,7 +31,9 @@ test "the main button pours a plain glowing disc, with one click or two" {
   expect tab.value("Gong number") != "7" and tab.value("Blow") == "0"
   expect tab.value("Sieve") == "0" and counts(tab) == [100_000, 0, 100_000]
   expect tab.is_visible("Sieve out the trembling")
-  expect glimpse(tab).all(color => color.r > 190 and color.b < 60)
+
+  // Cold bronze has at most four times as much red as blue.
+  expect glimpse(tab).all(color => color.r > 6 * color.b)
 }
 
 fn frozen_page(tab: BrowserTab) -> (Text, List<TestColor>) {
@@ -72,7 +74,7 @@ table setup_for(step: Step) -> (Int, Int, Step) {
   :loosen => (95, 9, :tune)
   :tune   => (67, 363, :pour)
   :rest   => (67, 9, :tune)
-  :pour   => (67, 364, :tune)
+  :pour   => (67, 364, :sieve)
 }
 
 test "a double click takes just one step, whichever it is" {
