@@ -36,3 +36,68 @@ test "a phone that's held sideways shows a large gong, the gold button, Hammer a
   (width, height) = each((800, 390), (640, 340), (960, 450))
   expect_ready_to_drag(open_window(width, height, true), width, height)
 }
+
+// Whether any of the zoom buttons lies over the gong, whose rim the hammer spreads a little.
+fn is_gong_covered(tab: BrowserTab) -> Bool {
+  stage = tab.bounding_box(css("#gong"))
+  (x, y) = (stage.x + stage.width / 2.0, stage.y + stage.height / 2.0)
+  tab.bounding_boxes(css(".stage button")).any(box => {
+    gap = (x.clamp(box.x, box.x + box.width) - x).hypot(y.clamp(box.y, box.y + box.height) - y)
+    gap < 1.03 * min(stage.width, stage.height) / 2.14
+  })
+}
+
+test "those show at every sideways size, and no caption or count moves them under a finger" {
+  set_time_limit(180s)
+  tab = open_window(800, 390, each(false, true))
+  var first_seen = Map<(Int, Int), List<BoundingBox>>()
+  chapters = [(0, 0), (0, 1), (20, 1), (95, 1), (67, 0), (67, 99), (67, 363), (67, 364)]
+  for (sieve, blow) in chapters {
+    tab.type("Sieve", "{sieve}")
+    tab.type("Blow", "{blow}")
+    tab.scroll_by(css(".strip"), 0.0, -2_000.0)
+    for width in [640, 720, 800, 960] {
+      for height in [340, 390, 450] {
+        tab.resize(width, height)
+        expect_ready_to_drag(tab, width, height)
+        expect not is_gong_covered(tab)
+        controls = tab.bounding_boxes(css(".primary, .strip"))
+        expect first_seen.get_or_insert((width, height), controls) == controls
+      }
+    }
+  }
+}
+
+test "sideways, scrolling down reaches every other control, and the gong stays in sight" {
+  set_time_limit(120s)
+  (width, height) = each((800, 390), (640, 340), (640, 450), (960, 450))
+  tab = open_window(width, height, true)
+  stage = tab.bounding_box(css("#gong"))
+
+  // A click fails if anything covers its control.
+  lace = css(".layer", showing: "Lace")
+  for control in [
+    "Hear it ring", "Next blow", "Previous blow", "Freeze", "Zoom in", "Zoom out", "Sieve",
+    "Pick one for me", "Let it go", lace, "The rest", "Gong number", "Pour", "Any",
+    "Where does the face come from?", "Back to the gong",
+  ] {
+    tab.click(control)
+    expect tab.bounding_box(css("#gong")) == stage
+    expect not tab.overflows_horizontally(css("html, .layer"))
+  }
+}
+
+test "a desktop has the gong between its panels, and an upright phone has it above them" {
+  (width, height) = each((1_280, 800), (961, 450), (390, 800), (390, 400))
+  tab = open_window(width, height, false)
+  [gold, stage, strip, layers] =
+    tab.bounding_boxes(css(".primary, #gong, .strip, .layers")) else panic("there are four")
+
+  if width > 960 {
+    expect gold.x + gold.width < stage.x and stage.x + stage.width < layers.x
+  } else {
+    expect stage.width == F64(width) and stage.y + stage.height < gold.y < strip.y < layers.y
+  }
+
+  expect stage.y + stage.height < strip.y and strip.width >= F64(width - 40)
+}
