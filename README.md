@@ -68,6 +68,9 @@ No proof covers the views, or the glue that hands the page's state to the proved
 - Only tested: that every number is on the stage, and clear of the others and of the zoom buttons, for up to 40 numbers on a stage of 290 pixels or more. One that has no room on its ray goes to the nearest clear place, so they gather at the edge if you pan away.
 - Checked only by eye: how the digits, the trail and a blow's flash look on the canvas.
 
+**You can watch the face while you drag.** In a window from 640 to 960 pixels wide and 340 to 450 high, as on a phone held sideways, the gong is at least 270 pixels across. It, the gold button, Hammer and the strip show whole without scrolling, and the other controls scroll down beside it.
+- Only tested: that layout, at twelve sizes, with a mouse and with a touch screen, in the fonts of the machine that runs the tests.
+
 ## The code
 
 - site/src/bronze/ has the model and its claims, with no vars or views. Start with tuning.stet and tremble.stet.

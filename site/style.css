@@ -79,3 +79,20 @@ h2, h2 label {
 
   :root { scroll-padding-top: min(92vw, 48svh) }
 }
+
+/* On a phone that's held sideways, that column scrolls beside the gong. */
+@media (min-width: 640px) and (max-width: 60rem) and (max-height: 450px) {
+  :root { --stage-width: min(48vw, 100svh); scroll-padding-top: 0 }
+  main { gap: 0.75rem; padding: 0.5rem 1rem 1rem calc(var(--stage-width) + 0.5rem) }
+  .stage { position: fixed; left: 0; width: var(--stage-width); height: 100dvh; margin: 0 }
+  #gong { height: calc(100% - 2.75rem) }  /* The zoom buttons go under it. */
+  h1 { font-size: 1.2rem }
+
+  /* The sound's button makes way for the strip. */
+  .story { display: contents }
+  .story p { order: -2; min-height: 4lh; font-size: 0.9rem; line-height: 1.25 }
+  .story .primary { order: -2 }
+
+  /* If these wrapped as their words changed, the strip would jump during a drag. */
+  .timeline .count, .timeline .verdict { width: 100% }
+}
