@@ -2,10 +2,12 @@
 """Plays the built page in Chromium, in real time, with playback/ear.js listening to its output.
 
 A page test has a simulated clock, and can't hear the browser's audio thread. To listen with
-another script, give its path.
+another script, give its path. A script can post a DevTools command to /devtools, one at a time, to
+resize the window or take a picture of it.
 """
 import functools
 import http.server
+import json
 import os
 import pathlib
 import queue
@@ -22,6 +24,26 @@ ear = pathlib.Path(sys.argv[1]) if len(sys.argv) > 1 else usual_ear
 verdicts = queue.Queue()
 
 
+def devtools(**command):
+    browser.stdin.write(json.dumps({"id": 1, **command}).encode() + b"\0")
+    browser.stdin.flush()
+    while True:
+        message = bytearray()
+        while (byte := browser.stdout.read(1)) not in (b"\0", b""):
+            message += byte
+        answer = json.loads(message)
+        if "id" in answer:  # The others are events.
+            return answer["result"]
+
+
+@functools.cache
+def page_session():
+    targets = devtools(method="Target.getTargets")["targetInfos"]
+    page = next(target["targetId"] for target in targets if target["type"] == "page")
+    attached = devtools(method="Target.attachToTarget", params={"targetId": page, "flatten": True})
+    return attached["sessionId"]
+
+
 class Handler(http.server.SimpleHTTPRequestHandler):
     def do_GET(self):
         if self.path == "/":
@@ -33,9 +55,13 @@ class Handler(http.server.SimpleHTTPRequestHandler):
             super().do_GET()
 
     def do_POST(self):
-        verdict = self.rfile.read(int(self.headers["content-length"])).decode()
-        self.reply("text/plain", b"")
-        verdicts.put(verdict)
+        body = self.rfile.read(int(self.headers["content-length"])).decode()
+        if self.path == "/devtools":
+            result = devtools(sessionId=page_session(), **json.loads(body))
+            self.reply("application/json", json.dumps(result).encode())
+        else:
+            self.reply("text/plain", b"")
+            verdicts.put(body)
 
     def reply(self, content_type, body):
         self.send_response(200)
@@ -63,11 +89,15 @@ with tempfile.TemporaryDirectory(ignore_cleanup_errors=True) as profile:
         "--disable-background-networking",
         "--autoplay-policy=no-user-gesture-required",
         "--window-size=500,500",
+        "--remote-debugging-pipe",
         f"--user-data-dir={profile}",
     ]
+    # DevTools reads descriptor 3, and writes to 4.
+    piped = ["sh", "-c", 'exec "$0" "$@" 3<&0 4>&1 </dev/null >/dev/null']
     browser = subprocess.Popen(
-        [chromium, *flags, f"http://127.0.0.1:{server.server_port}/"],
-        stdout=subprocess.DEVNULL,
+        [*piped, chromium, *flags, f"http://127.0.0.1:{server.server_port}/"],
+        stdin=subprocess.PIPE,
+        stdout=subprocess.PIPE,
         stderr=subprocess.DEVNULL,
         start_new_session=True,
     )
