@@ -1,5 +1,10 @@
-// Looks at the focus ring on the strip's handle. A page test can read only a canvas's pixels.
-const margin = 14;
+// Looks at the focus ring on each slider's handle. A page test can read only a canvas's pixels.
+const windows = [[1280, 800, false], [390, 800, true], [800, 390, true], [640, 340, true], [960, 450, false]];
+const sliders = [
+  { selector: ".strip input", handleWidth: 12, values: [0, 1, 10, 182, 354, 363, 364] },
+  { selector: "#sieve", handleWidth: 16, values: [0, 67, 100] },
+];
+const margin = 16;
 
 async function devtools(method, params) {
   const reply = await fetch("devtools", { method: "POST", body: JSON.stringify({ method, params }) });
@@ -15,22 +20,24 @@ async function pixelsOf({ left, top, width, height }) {
   return new Uint32Array(pen.getImageData(0, 0, width, height).data.buffer);
 }
 
-// The ring is what the focus changes. It's whole if no way leads in past it to the handle's edge.
-async function isRingWhole(strip) {
-  const box = strip.getBoundingClientRect();
-  const bars = document.querySelector(".strip svg").getBoundingClientRect();
-  const middle = Math.round(bars.left + (bars.width * strip.value) / strip.max);
+// The ring is what the focus changes. It's whole if no way leads in past it to the handle.
+async function isRingWhole(slider, handleWidth) {
+  // The sieve's ring is just the gold of its track, and wouldn't change the pixels where they cross.
+  slider.style.setProperty("--primary-text", "blue");
+  slider.focus();
+  const box = slider.getBoundingClientRect();
+  const inset = parseFloat(getComputedStyle(slider).paddingLeft) + handleWidth / 2;
+  const middle = Math.round(box.left + inset + ((box.width - 2 * inset) * slider.value) / slider.max);
   const [width, height] = [2 * margin, Math.round(box.height) + 2 * margin];
   const patch = { left: middle - margin, top: Math.round(box.top) - margin, width, height };
-  strip.blur();
-  const plain = await pixelsOf(patch);
-  strip.focus();
   const focused = await pixelsOf(patch);
+  slider.blur();
+  const plain = await pixelsOf(patch);
 
   const outside = new Set([0]);
   for (const at of outside) {
     const [x, y] = [at % width, Math.floor(at / width)];
-    if (Math.abs(x + 0.5 - margin) < 5 && Math.abs(y - height / 2) < 10) return false;
+    if (Math.hypot(x - margin, y - height / 2) < 5) return false;
     for (const next of [at - 1, at + 1, at - width, at + width]) {
       if (next in plain && plain[next] === focused[next]) outside.add(next);
     }
@@ -42,13 +49,24 @@ async function isRingWhole(strip) {
 
 async function look() {
   while (!document.querySelector(".strip")) await new Promise(requestAnimationFrame);
-  const strip = document.querySelector(".strip input");
   document.querySelector(".buttons [aria-pressed]").click();  // Freeze
-  const [width, height, blow] = [1280, 800, 364];
-  await devtools("Emulation.setDeviceMetricsOverride", { width, height, deviceScaleFactor: 1, mobile: false });
-  strip.value = blow;
-  strip.dispatchEvent(new Event("input", { bubbles: true }));
-  if (!(await isRingWhole(strip))) throw new Error(`the ring is broken at blow ${blow}`);
+  const faults = [];
+  for (const [width, height, mobile] of windows) {
+    await devtools("Emulation.setDeviceMetricsOverride", { width, height, mobile, deviceScaleFactor: 1 });
+    await devtools("Emulation.setTouchEmulationEnabled", { enabled: mobile });
+    for (const { selector, handleWidth, values } of sliders) {
+      const slider = document.querySelector(selector);
+      const broken = [];
+      for (const value of values) {
+        slider.value = value;
+        slider.dispatchEvent(new Event("input", { bubbles: true }));
+        await new Promise(requestAnimationFrame);
+        if (!(await isRingWhole(slider, handleWidth))) broken.push(value);
+      }
+      if (broken.length) faults.push(`At ${width} by ${height}, ${selector} has a broken ring at ${broken}.`);
+    }
+  }
+  return faults.join("\n") || "ok";
 }
 
-look().then(() => "ok", String).then(body => fetch("verdict", { method: "POST", body }));
+look().catch(String).then(body => fetch("verdict", { method: "POST", body }));
