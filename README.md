@@ -71,6 +71,9 @@ No proof covers the views, or the glue that hands the page's state to the proved
 **You can watch the face while you drag.** In a window from 640 to 960 pixels wide and 340 to 450 high, as on a phone held sideways, the gong is at least 270 pixels across. It, the gold button, Hammer and the strip show whole without scrolling, and the other controls scroll down beside it.
 - Only tested: that layout, at twelve sizes, with a mouse and with a touch screen, in the fonts of the machine that runs the tests.
 
+**A slider's focus ring shows whole,** wherever its handle is.
+- Only tested: test/focus_ring.sh takes pictures of the strip and the sieve, at both ends and between, in five windows.
+
 ## The code
 
 - site/src/bronze/ has the model and its claims, with no vars or views. Start with tuning.stet and tremble.stet.
