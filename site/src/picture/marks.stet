@@ -107,6 +107,17 @@ fn Spotlight.draw(self, pen: CanvasRenderingContext2D, camera: Camera) {
 
   claim before draw_dent(_, _, lit, _) { @blows.has(lit) }
 
+  // Each number goes in the place that was found for its own dent.
+  claim before place_labels(_, fleck, dents) {
+    identical(fleck, @at) and identical(dents, @blows.map(lit => lit.blow.at.point()))
+  }
+
+  claim before draw_number(_, place, lit) {
+    any place_labels returned places {
+      any index in 0..@blows.size { lit == @blows[index] and identical(place, places[index]) }
+    }
+  }
+
   pen.fill_style = night(0.18)
   pen.fill_rect(0, 0, camera.width, camera.height)
   for lit in @blows { draw_dent(pen, camera, lit, @at) }
