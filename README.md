@@ -69,6 +69,10 @@ No proof covers the views, or the glue that hands the page's state to the proved
 - Only tested: that the digits on the canvas are the panel's. test/numbers.sh reads one fleck's as they're written.
 - Checked only by eye: how the digits, the trail and a blow's flash look on the canvas.
 
+**A blow flashes where it lands.**
+- Proved: the blows that flash are the latest ones, for 400 ms each at the smith's pace. Each flash is centered where its blow landed, and nothing else glows on a cold gong. The proof stops at the calls of `glow`.
+- Only tested: that a flash is an orange ring, which is read off the canvas for one blow.
+
 **You can watch the face while you drag.** In a window from 640 to 960 pixels wide and 340 to 450 high, as on a phone held sideways, the gong is at least 270 pixels across. It, the gold button, Hammer and the strip show whole without scrolling, and the other controls scroll down beside it.
 - Only tested: that layout, at twelve sizes, with a mouse and with a touch screen, in the fonts of the machine that runs the tests.
 

@@ -1,6 +1,6 @@
 import test_tabs { wait }
 import ./bronze/point { Point }
-import ./looking { color_of, counts, open_gong, wait_for_a_frame }
+import ./looking { color_of, counts, open_gong, slide, wait_for_a_frame }
 
 with test_tabs
 
@@ -25,4 +25,20 @@ test "the sieve takes flecks out and gives them all back" {
   tab.type("Sieve", "0")
   wait_for_a_frame()
   expect counts(tab) == [100_000, 0, 100_000] and color_of(tab, mouth).r > 150
+}
+
+fn ring_round(middle: Point, radius: F64) -> List<Point> {
+  List.filled_by(8, step => middle.plus(Point.polar(radius, 0.785 * F64(step))))
+}
+
+test "a blow flashes one orange ring where it lands, and none on the other side" {
+  tab = open_gong()
+  tab.click("Freeze")
+  slide(tab, "Blow", 1)
+  for x in [0.85, -0.85] {
+    for radius in [0.01, 0.03, 0.06] {
+      orange = ring_round(Point { x, y: 0.09 }, radius).count(at => color_of(tab, at).r > 190)
+      expect orange == if (x, radius) == (0.85, 0.03) { 8 } else { 0 }
+    }
+  }
 }

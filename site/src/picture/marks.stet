@@ -51,6 +51,12 @@ pub fn Spotlight.new(home: Spot, cut: Int, blows: [Blow], struck: Size) -> Spotl
 pub data Marks { heat: F64, flashes: List<Flash>, spotlight: Spotlight? }
 
 pub fn flashes(blows: [Blow], now: Instant) -> List<Flash> {
+  require now.struck <= blows.size
+
+  // These are the latest blows, newest first, for 400 ms each.
+  claim result.size == min(now.struck, max(400 - now.rung_ms, 0).ceil_div(100))
+  claim every back in 0..result.size { result[back].blow == blows[now.struck - 1 - back] }
+
   var found = List<Flash>()
   for index in reverse 0..now.struck {
     age_ms = now.rung_ms + (now.struck - 1 - index) * ms_per_blow
@@ -63,6 +69,12 @@ pub fn flashes(blows: [Blow], now: Instant) -> List<Flash> {
 
 // `camera` is in CSS pixels, and the canvas has `density` of its own across each of those.
 pub fn Marks.draw(self, pen: CanvasRenderingContext2D, camera: Camera, density: F64) {
+  // Each blow flashes where it lands, and nothing else glows on a cold gong.
+  claim every flash in @flashes { glow(at: flash.blow.at.point()) called }
+  claim before glow(_, _, at, _, _, _) {
+    @heat > 0.0 or @flashes.any(flash => identical(at, flash.blow.at.point()))
+  }
+
   pen.save()
   pen.scale(density, density)
   if @heat > 0.0 {
