@@ -63,11 +63,12 @@ No proof covers the views, or the glue that hands the page's state to the proved
 **A fleck lights up every blow that moves it.**
 - Proved: its list has each blow that changes its place, and no other, and says rightly which have landed. A blow moves nothing that was poured outside its dent.
 - Proved: drawing the list draws a dent and a number for each of its blows, and no other dent. Each number goes in the place that was found for its own dent. The proof stops at the calls of `draw_dent` and `draw_number`.
+- Proved: its trail starts where it was poured, and has each place where a blow has left it so far. That whole trail is drawn, and no other. The proof stops at the call of `draw_trail`.
 - Only tested: that a blow moves the flecks inside its dent, and how far. The proofs would hold if it moved none.
-- Only tested: that a click picks the paper that shows under the pointer, or in a gap a fleck beside it, the stops on its trail, the list in the panel and on the strip, and each ring, ray and number's lozenge of one fleck, which are read off the canvas.
+- Only tested: that a click picks the paper that shows under the pointer, or in a gap a fleck beside it, that its trail is in order and has no other stops, the list in the panel and on the strip, and each ring, ray, stop and number's lozenge of one fleck, which are read off the canvas.
 - Only tested: that every number is on the stage, and clear of the others and of the zoom buttons, for up to 40 numbers on a stage of 290 pixels or more. One that has no room on its ray goes to the nearest clear place, so they gather at the edge if you pan away.
 - Only tested: that the digits on the canvas are the panel's. test/numbers.sh reads one fleck's as they're written.
-- Checked only by eye: how the digits, the trail and a blow's flash look on the canvas.
+- Checked only by eye: that the digits are legible, and sit on their lozenges.
 
 **A blow flashes where it lands.**
 - Proved: the blows that flash are the latest ones, for 400 ms each at the smith's pace. Each flash is centered where its blow landed, and nothing else glows on a cold gong. The proof stops at the calls of `glow`.

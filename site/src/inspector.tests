@@ -168,6 +168,36 @@ test "the canvas has a ray and a ring for each blow that moves the fleck, faint 
   }
 }
 
+fn is_gray(color: TestColor) -> Bool { (color.r - color.b).abs() < 10 }
+
+test "the trail on the canvas runs from the pour, through each place where the fleck has lain" {
+  set_time_limit(120s)
+  tab = follow_fleck_4()
+  wait(2s)
+  tab.resize(1_900, 1_200)
+  slide(tab, "Blow", 364)
+
+  (home, blows) = (chosen_home(tab), plan_blows(cast(44), 44))
+  camera = close_up_on(tab, home.point())
+  stops = [0, 6, 19, 20, 67, 68, 151, 152, 308, 313, 314, 331, 332].map(blow => {
+    camera.pixel_of(hammered(home, blows[..blow]).point())
+  })
+
+  // A stop is a white dot, though the black edge of a later one may cross it.
+  expect stops.all(((x, y)) => is_gray(tab.color_at(css("#gong"), x, y)))
+
+  // These legs are long enough for the dark line to show between their dots.
+  for leg in [1, 2] {
+    (from, to) = (stops[leg], stops[leg + 1])
+    expect tab.color_at(css("#gong"), (from.0 + to.0) / 2.0, (from.1 + to.1) / 2.0).g < 150
+  }
+
+  slide(tab, "Blow", 19)
+  for index, (x, y) in stops {
+    expect is_gray(tab.color_at(css("#gong"), x, y)) == (index <= 2)
+  }
+}
+
 test "a drag picks nothing, and nor does a click beside the gong" {
   tab = open_gong()
   press_at(tab, middle)

@@ -34,6 +34,14 @@ pub fn Spotlight.new(home: Spot, cut: Int, blows: [Blow], struck: Size) -> Spotl
     blows.get(lit.number - 1) == lit.blow and lit.has_landed == (lit.number <= struck)
   }
 
+  // The trail starts at the pour, and stops wherever a blow has left the fleck since.
+  claim result.trail.size > 0 and identical(result.trail[0], hammered(home, blows[..0]).point())
+  claim every number in 1..=struck {
+    if moves(home, blows, number) {
+      result.trail.any(stop => identical(stop, hammered(home, blows[..number]).point()))
+    }
+  }
+
   movers = blows_that_move(home, blows)
   stops = [0] + movers.filter(number => number <= struck)
   Spotlight {
@@ -129,6 +137,10 @@ fn Spotlight.draw(self, pen: CanvasRenderingContext2D, camera: Camera) {
       any index in 0..@blows.size { lit == @blows[index] and identical(place, places[index]) }
     }
   }
+
+  // The whole trail is drawn, and no other.
+  claim draw_trail.calls.size == 1
+  claim before draw_trail(_, _, trail) { identical(trail, @trail) }
 
   pen.fill_style = night(0.18)
   pen.fill_rect(0, 0, camera.width, camera.height)
