@@ -52,7 +52,7 @@ No proof covers the views, or the glue that hands the page's state to the proved
 - Proved: over any rest, and in each millisecond of the smith's work, each overtone's phase moves by just what its sharp tone gains on its true one. While he works, no time is lost and no phase jumps as a blow lands.
 - Proved: pressing Hammer lands the next blow at once, and there the phases do jump. They lose just what was rung since the last blow, and gain the usual 100 ms. If a rest carried over, that blow would look different each time, and the last wouldn't leave the tones in step. After the last blow, Hammer starts over at blow 1. Wherever it's pressed, it leaves the gong cold.
 - Proved: each blow slows one beat and quickens none. Some beat is left until the last blow, and after it every phase stays at zero.
-- Only tested: that the page follows those phases. Its listed tones and its exact count of kept flecks are compared with a plain model of all seven overtones, through resting, hammering, a freeze, a hidden tab and a new pour. Each thumbnail is compared at one pixel. That the smith is never over 100 ms from his last blow while he works, which the first proof starts from, is checked throughout the page tests.
+- Only tested: that the page follows those phases. Its listed tones and its exact count of kept flecks are compared with a plain model of all seven overtones, through resting, hammering, starting over, a freeze, a hidden tab and a new pour. Each thumbnail is compared at one pixel. That the smith is never over 100 ms from his last blow while he works, which the first proof starts from, is checked throughout the page tests, as is that the gong never glows meanwhile.
 - The claims about phases assume that their arithmetic doesn't overflow. Time is counted from frame to frame, so a press counts from the frame before it. A slow frame counts in full, and time stops while the tab is hidden.
 
 **The sound is the tones that move the face.** Silence it, Freeze and hiding the tab each quiet it.

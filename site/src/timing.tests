@@ -1,6 +1,6 @@
 // Times the page against a plain model, which has its own clock and shares no sum with tuning.stet.
 import random
-import test_tabs { BrowserTab, css, wait }
+import test_tabs { BrowserTab, TestColor, css, wait }
 import ./bronze/blow { Blow }
 import ./bronze/casting { cast }
 import ./bronze/flecks { pour }
@@ -10,7 +10,7 @@ import ./bronze/sieve { tally }
 import ./bronze/tremble { Vibration }
 import ./bronze/tuning { Phase }
 import ./bronze/voice { Cue }
-import ./looking { counts, listed_beats, open_gong, slide }
+import ./looking { counts, glimpse, listed_beats, open_gong, slide }
 import ./picture/thumbnail { Thumbnails, side }
 import ./speaker { Speaker }
 
@@ -127,6 +127,30 @@ test "a gong that's poured later keeps time too, up to its last blow, and ends i
   }
 
   expect model.struck == 364 and model.leads == List.filled(7, 0)
+}
+
+fn frozen_pictures(tab: BrowserTab) -> List<(List<TestColor>, List<Int>)> {
+  tab.click("Freeze")
+  [1, 200, 0].map(blow => {
+    slide(tab, "Blow", blow)
+    (glimpse(tab), counts(tab))
+  })
+}
+
+test "starting over keeps time from blow 1, and going back still restores each picture" {
+  set_time_limit(120s)
+  var (tab, model) = open_at(7, 0)
+  first_time = frozen_pictures(tab)
+  slide(tab, "Blow", 364)
+  tab.click("Hammer")
+  model.go_to(1)
+  for frame in 0..3 {
+    wait(250ms)
+    model.work(250 * frame, 250 * frame + 250)
+    expect_same(tab, model)
+  }
+
+  expect frozen_pictures(tab) == first_time
 }
 
 test "the beats go by the clock on a quicker screen, and a minute in a hidden tab is no time" {
