@@ -60,7 +60,8 @@ async function look() {
       for (const value of values) {
         slider.value = value;
         slider.dispatchEvent(new Event("input", { bubbles: true }));
-        await new Promise(requestAnimationFrame);
+        // The counts beside a slider have to settle before the two pictures are taken.
+        for (let frame = 0; frame < 3; frame++) await new Promise(requestAnimationFrame);
         if (!(await isRingWhole(slider, handleWidth))) broken.push(value);
       }
       if (broken.length) faults.push(`At ${width} by ${height}, ${selector} has a broken ring at ${broken}.`);
