@@ -17,7 +17,7 @@ The gold button leads you through, and then pours another gong with the sieve op
 - **Sieve** chooses how still a fleck has to be to stay in the mask.
 - **Drag the strip** to any blow. Its bars show how sour the gong still is. **Hammer** plays the blows, and **Freeze** stops time.
 - **Choose an overtone** to see its layer alone, or the rest of the face without it.
-- **Click the gong** to zoom to one fleck and light up its blows. Escape lets it go. The wheel, a pinch, `+` and `-` zoom, a drag or the arrows pan, and Enter picks the fleck in the middle.
+- **Click the gong** to zoom to one fleck and light up its blows. A move of under 0.05 mm reads "less than 0.1 mm". Escape lets the fleck go. The wheel, a pinch, `+` and `-` zoom, a drag or the arrows pan, and Enter picks the fleck in the middle.
 - **Hear it ring** plays the same tones that move the face.
 - **Gong number** pours any of 9,999 gongs. The number goes in the address, so a face can be shared. Pour and Any keep the sieve, for browsing faces.
 
