@@ -21,6 +21,20 @@ The gold button leads you through, and then pours another gong with the sieve op
 - **Hear it ring** plays the same tones that move the face.
 - **Gong number** pours any of 9,999 gongs. The number goes in the address, so a face can be shared. Pour and Any keep the sieve, for browsing faces.
 
+## Striking it yourself
+
+While **Strike it yourself** is on, a click or a tap on the disc lands one blow there, at half the smith's full swing, and picks no fleck. Enter strikes the middle of the view. Your blow follows the one that's showing and replaces all later ones. It stops the smith, and Freeze stays as it is.
+
+- **What it does.** It works on the chosen overtone, even one that's damped by "The rest", or else on the sourest, the first listed in a tie. If the sharp tone swings the place by s and the true one by t, the share is s² / (s² + t²), or a half if neither swings it. The beat slows by (share − 0.5) Hz, to the nearest 0.001, and stops at in tune and at 3 Hz. One that's already in tune is quickened by that amount without its sign.
+- **The chalk ring** marks a place with a share of at least 0.95, unless that overtone is in tune. A blow inside it lands at its center. It's 44 pixels across at any zoom, and keeps its place on the bronze, so a close view may leave it out.
+- **The smith plans the rest afresh.** Each overtone gets a blow for each 0.025 Hz of its beat, rounded up, spread evenly through the plan. Your blows are pink on the strip, and the line under it tells of the blow that's showing.
+- **Take it back** undoes your latest blow, restores what that replaced, stops the smith and goes to the blow that you struck from, without a knock. It goes back through every blow that you've struck, even those that were replaced.
+- **The strip holds at most 60 of yours.** A 61st changes nothing, and doesn't stop the smith. The line says that your arm is tired until you go to another blow, or for two seconds if he's working.
+- **Any pour** forgets your blows and turns the button off. They aren't in the address.
+- **The captions** about the sieve and a chosen overtone come before the others, even at a last blow of yours. After a blow of yours, the face "can hardly move" only once the smith has every beat down to 0.2 Hz.
+
+Two rules always hold. Your blow changes nothing before it. And however you strike, the last blow leaves the gong in tune and staring, with the same flecks holding on as when the smith works alone.
+
 ## The bronze
 
 The gong has seven overtones, and each is two tones a hair apart. A tone's shape is a mixture of a disc's Bessel modes, tied together by flaws in the casting. A fleck's tremble is how far all the tones together swing the place where it was poured.
