@@ -2,9 +2,9 @@
 import browser
 import router
 import ./bronze/casting { cast }
-import ./bronze/instant { Instant, Struck, poured }
+import ./bronze/instant { Instant, poured }
 import ./bronze/overtone { Overtone }
-import ./bronze/smith { blow_count, plan_blows }
+import ./bronze/smith { plan_blows }
 import ./bronze/tremble { Mix }
 import ./bronze/tuning { beat, ms_per_blow }
 
@@ -25,6 +25,7 @@ pub var jumps = 0
 
 pub live pairs = cast(@seed)
 pub live blows = plan_blows(@pairs, @seed)
+pub live blow_count = @blows.size
 pub live struck = @now.struck
 pub live heat = @now.heat()
 pub live beats = Overtone.all.map(overtone => beat(@blows, @struck, overtone))
@@ -34,7 +35,7 @@ pub live phases = @now.phases(@blows)
 pub live is_running = @pace != :frozen and not @is_hidden
 
 // The proof that the smith works in time starts from this.
-tested claim if @pace == :hammering { @now.rung_ms < ms_per_blow and @now.struck < blow_count }
+tested claim if @pace == :hammering { @now.rung_ms < ms_per_blow and @now.struck < @blow_count }
 
 // The gong never glows while he works.
 tested claim if @pace == :hammering { @heat == 0.0 }
@@ -53,16 +54,16 @@ pub fn pour(new_seed: Seed) {
 pub fn pour_another() { pour((@seed + Random.below(last_seed - 1)) % last_seed + 1) }
 
 // The gong rings afresh from that blow, so it looks just as it did when the blow first landed.
-pub fn go_to(blow: Struck) {
+pub fn go_to(blow: Size) {
   @now = Instant { struck: blow }
   @jumps += 1
   if @pace == :hammering { @pace = :ringing }
 }
 
 pub fn hammer() {
-  @now.take_up_hammer()
+  @now.take_up_hammer(@blow_count)
   @jumps += 1
-  @pace = if @struck < blow_count { :hammering } else { :ringing }
+  @pace = if @struck < @blow_count { :hammering } else { :ringing }
 }
 
 pub fn set_mix(new_mix: Mix) { @mix = new_mix }
@@ -81,8 +82,8 @@ task keep_time {
   loop {
     frame = await next_frame_ms()
     passed = max(frame - last_frame, 0)
-    if @pace == :hammering { @now.hammer(passed) } else { @now.ring(passed) }
-    if @pace == :hammering and @struck == blow_count { rest() }
+    if @pace == :hammering { @now.hammer(passed, @blow_count) } else { @now.ring(passed) }
+    if @pace == :hammering and @struck == @blow_count { rest() }
     last_frame = frame
   }
 }

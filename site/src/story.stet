@@ -1,5 +1,4 @@
 // A few words on what's happening, and the one thing to do next.
-import ./bronze/smith { blow_count }
 import ./forge
 import ./listening { Listen }
 import ./sifting
@@ -18,8 +17,8 @@ fn current_chapter() -> Chapter {
   if sifting.setting > 80 { return :bare }
   if forge.mix is :without(_) { return :peeled }
   if forge.struck == 0 { return :sour }
-  if forge.struck == blow_count { return :still }
-  if forge.struck < blow_count * 3 / 4 { :slowing } else { :almost_still }
+  if forge.struck == forge.blow_count { return :still }
+  if forge.struck < forge.blow_count * 3 / 4 { :slowing } else { :almost_still }
 }
 
 table words(chapter: Chapter) -> Str {
@@ -41,7 +40,7 @@ live next_step = if @reached == :bare {
   Step.sieve
 } else if forge.pace == :hammering {
   Step.rest
-} else if forge.struck < blow_count {
+} else if forge.struck < forge.blow_count {
   Step.tune
 } else {
   Step.pour

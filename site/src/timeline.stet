@@ -1,6 +1,5 @@
 // The smith's blows, as a strip to drag through. Each has a bar as tall as the gong was sour.
 import icons { Icon }
-import ./bronze/smith { blow_count }
 import ./forge
 import ./inspector
 import ./wording { beat_in_words }
@@ -15,8 +14,10 @@ live verdict = if @fastest_beat == 0 {
   "The sourest overtone {beat_in_words(@fastest_beat)}"
 }
 
-live bar_heights =
-  List.filled_by(blow_count, index => 3.0 + (strip_height - 3.0) * sourness(index) / sourness(0))
+live bar_heights = List.filled_by(
+  forge.blow_count,
+  index => 3.0 + (strip_height - 3.0) * sourness(index) / sourness(0),
+)
 
 fn sourness(struck: Int) -> F64 { F64(forge.blows[struck..].sum(blow => blow.easing)) }
 
@@ -34,13 +35,17 @@ pub view Timeline() {
   <section class="timeline" aria-label="The hammering">
     <div class="heading">
       <Buttons/>
-      <p class="count">"Blow " <b>"{forge.struck}"</b> " of {blow_count}"</p>
+      <p class="count">"Blow " <b>"{forge.struck}"</b> " of {forge.blow_count}"</p>
       <p class="verdict hint">{@verdict}</p>
     </div>
     <div class="strip">
-      <svg viewBox="0 0 {blow_count} {strip_height}" preserveAspectRatio="none" aria-hidden="true">
+      <svg
+        viewBox="0 0 {forge.blow_count} {strip_height}"
+        preserveAspectRatio="none"
+        aria-hidden="true"
+      >
         <path class="landed" d={bars(0, forge.struck)}/>
-        <path class="to-come" d={bars(forge.struck, blow_count)}/>
+        <path class="to-come" d={bars(forge.struck, forge.blow_count)}/>
         for number in inspector.movers {
           <line class="lit" x1={number} x2={number} y1="0" y2={strip_height}/>
         }
@@ -49,7 +54,7 @@ pub view Timeline() {
         type="range"
         aria-label="Blow"
         min="0"
-        max={blow_count}
+        max={forge.blow_count}
         value={forge.struck}
         on.input={forge.go_to(value)}
         on.pointerdown={if forge.pace == :hammering { forge.rest() }}
@@ -81,7 +86,7 @@ view Buttons() {
     <button
       class="small ghost icon"
       aria-label="Next blow"
-      disabled={forge.struck == blow_count}
+      disabled={forge.struck == forge.blow_count}
       on.click={forge.go_to(forge.struck + 1)}
     >
       <Icon name={icons.chevron_right}/>

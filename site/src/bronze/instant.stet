@@ -1,17 +1,14 @@
-// A moment in the making of the gong. With the seed and the controls, it decides the whole picture.
+// A moment in the making of the gong. With the seed, the blows and the controls, it decides the
+// whole picture.
 import ./blow { Blow }
 import ./overtone { Overtone }
-import ./smith { blow_count }
 import ./tuning { Phase, beat, ms_per_blow, phase, whole_beat }
 
 const cooling_ms = 6_000
 
-// How many blows have landed.
-pub type Struck = Int where 0 <= it <= blow_count
-
-// The gong has rung for `rung_ms` since the latest blow, or since it was poured. It holds nothing
-// about how we got here, so that a blow looks the same each time.
-pub data Instant { struck: Struck, rung_ms: Size = 0 }
+// `struck` blows have landed, and the gong has rung for `rung_ms` since the latest, or since it was
+// poured. It holds nothing about how we got here, so that a blow looks the same each time.
+pub data Instant { struck: Size, rung_ms: Size = 0 }
 
 pub const poured = Instant { struck: 0 }
 
@@ -23,7 +20,7 @@ pub fn Instant.heat(self) -> F64 {
 
 // How far through its beat each overtone is.
 pub fn Instant.phases(self, blows: [Blow]) -> List<Phase> {
-  require blows.size == blow_count
+  require @struck <= blows.size
   claim result.size == 7
   claim every overtone: Overtone {
     result[Int(overtone)] == phase(blows, @struck, overtone, @rung_ms)
@@ -40,8 +37,9 @@ pub fn Instant.ring(edit self, ms: Size) {
 }
 
 // The smith takes up his hammer, and lands the next blow at once, or the first if there's none.
-pub fn Instant.take_up_hammer(edit self) {
-  claim @struck == old @struck % 364 + 1 and @rung_ms == 0
+pub fn Instant.take_up_hammer(edit self, blow_count: Size) {
+  require @struck <= blow_count, blow_count > 0
+  claim @struck == old @struck % blow_count + 1 and @rung_ms == 0
 
   // The hammer chills a hot gong, and never heats a cold one.
   claim @heat() == 0.0
@@ -50,7 +48,9 @@ pub fn Instant.take_up_hammer(edit self) {
 }
 
 // Time passes while the smith works.
-pub fn Instant.hammer(edit self, ms: Size) {
+pub fn Instant.hammer(edit self, ms: Size, blow_count: Size) {
+  require @struck <= blow_count
+
   // A rest isn't made up for by a burst of blows.
   claim if old @rung_ms < ms_per_blow { 0 <= @struck - old @struck <= ms.ceil_div(100) }
 
@@ -79,7 +79,7 @@ pub fn rests_in_time(
   overtone: Overtone,
   ms: Size,
 ) -> ProofOnly<Bool> {
-  require blows.size == blow_count
+  require now.struck <= blows.size
   claim result
 
   (before, speed) = (now.phases(blows), beat(blows, now.struck, overtone))
@@ -91,11 +91,11 @@ pub fn rests_in_time(
 // So it does in each millisecond of his work, even one in which a blow lands. A longer frame ends
 // where its milliseconds would, since `hammer` loses no time.
 pub fn works_in_time(edit now: Instant, blows: [Blow], overtone: Overtone) -> ProofOnly<Bool> {
-  require blows.size == blow_count, now.struck == blow_count or now.rung_ms < ms_per_blow
+  require now.struck <= blows.size, now.struck == blows.size or now.rung_ms < ms_per_blow
   claim result
 
   (before, speed) = (now.phases(blows), beat(blows, now.struck, overtone))
-  now.hammer(1)
+  now.hammer(1, blows.size)
   after = now.phases(blows)
   proof_only(gains(before, after, overtone, speed))
 }
@@ -103,19 +103,19 @@ pub fn works_in_time(edit now: Instant, blows: [Blow], overtone: Overtone) -> Pr
 // A blow has to look the same however long the smith rested before it. So here the phases do jump:
 // they lose what was rung, and gain the 100 ms that come before every blow.
 pub fn drops_the_rest(edit now: Instant, blows: [Blow], overtone: Overtone) -> ProofOnly<Bool> {
-  require blows.size == blow_count, now.struck < blow_count
+  require now.struck < blows.size
   claim result
 
   (before, speed) = (now.phases(blows), beat(blows, now.struck, overtone))
-  now.take_up_hammer()
+  now.take_up_hammer(blows.size)
   after = now.phases(blows)
   proof_only(gains(before, after, overtone, speed * (100 - old now.rung_ms)))
 }
 
 test "the smith lands a blow every 100 ms, and stops at the last" {
   var instant = Instant { struck: 360 }
-  instant.hammer(250)
+  instant.hammer(250, 364)
   expect instant == Instant { struck: 362, rung_ms: 50 }
-  instant.hammer(1_000)
+  instant.hammer(1_000, 364)
   expect instant == Instant { struck: 364, rung_ms: 850 }
 }

@@ -8,7 +8,7 @@ import ./point { Point }
 import ./shape { Probe }
 
 const round_count = 26
-pub const blow_count = 364
+const blow_count = 364
 
 // In each round every overtone gets two blows, one on each side to keep the gong even.
 pub fn plan_blows(pairs: [Pair], seed: Int) -> List<Blow> {
