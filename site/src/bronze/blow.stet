@@ -1,15 +1,23 @@
-// One blow of the smith's hammer.
+// One blow of the hammer.
 import ./overtone { Overtone }
 import ./point { Microns, Spot }
+import ./tuning { Phase }
 
 // A percentage of the smith's full swing.
 pub type Force = Int where 1 <= it <= 100
 
-// How much a blow slows a beat, in millihertz. No blow is wasted.
-pub type Easing = Int where 1 <= it <= 1_000
+// How much a blow slows a beat, in millihertz. It's negative for one that quickens it.
+pub type Easing = Int where -500 <= it <= 1_000
 
-// A blow lands where it flattens the sharp tone of one overtone.
-pub data Blow { at: Spot, force: Force, overtone: Overtone, easing: Easing }
+// Phases are counted back from the last blow, and a visitor's blow changes all that come after it.
+// So it keeps the phases of the blow that it followed, and the earlier ones count back from those.
+pub type Hand = smith | visitor(phases_before: [Phase; 7])
+
+// A blow lands where it moves the sharp tone of one overtone. The smith never wastes one.
+pub data Blow { at: Spot, force: Force, overtone: Overtone, easing: Easing, hand: Hand = :smith }
+  where easing > 0 or hand is :visitor(_)
+
+pub fn Blow.is_visitors(self) -> Bool { @hand is :visitor(_) }
 
 // The radius of the dent.
 pub fn Blow.reach(self) -> Microns { 36_000 + 240 * @force }

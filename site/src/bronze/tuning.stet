@@ -20,9 +20,16 @@ pub type Phase = Int where 0 <= it < whole_beat
 // blows that are still to come will mend.
 pub fn beat(blows: [Blow], struck: Size, overtone: Overtone) -> Int {
   require struck <= blows.size
-  claim result >= 0
 
   blows[struck..].sum(blow => easing_of(blow, overtone))
+}
+
+// The overtone that beats fastest, or the first of those that tie.
+pub fn sourest(blows: [Blow], struck: Size) -> Overtone {
+  require struck <= blows.size
+  claim every other: Overtone { beat(blows, struck, other) <= beat(blows, struck, result) }
+
+  Overtone.all.max_by(overtone => beat(blows, struck, overtone)) else panic("there are seven")
 }
 
 fn easing_of(blow: Blow, overtone: Overtone) -> Int {
@@ -53,7 +60,10 @@ fn beating_left(blows: [Blow], struck: Size, overtone: Overtone) -> Int {
   var beat_then = 0, left = 0
   for index in reverse struck..blows.size {
     beat_then += easing_of(blows[index], overtone)
-    left += beat_then * ms_per_blow
+    left = match blows[index].hand {
+      :smith => left + beat_then * ms_per_blow
+      :visitor(phases_before) => -phases_before[Int(overtone)]
+    }
   }
 
   left
@@ -61,6 +71,7 @@ fn beating_left(blows: [Blow], struck: Size, overtone: Overtone) -> Int {
 
 spec fn beating_from(blows: [Blow], struck: Int, overtone: Overtone) -> Int {
   if not 0 <= struck < blows.size { return 0 }
+  if blows[struck].hand is :visitor(phases_before) { return -phases_before[Int(overtone)] }
   beat(blows, struck, overtone) * ms_per_blow + beating_from(blows, struck + 1, overtone)
 }
 
@@ -87,14 +98,16 @@ pub proof fn each_blow_slows_one_beat(blows: [Blow], struck: Size, overtone: Ove
   spec slowed = beat(blows, struck, overtone) - beat(blows, struck + 1, overtone)
   claim slowed == if overtone == blows[struck].overtone { blows[struck].easing } else { 0 }
 
-  // The face never speeds up, and it never stops early.
-  claim slowed >= 0
-  claim beat(blows, struck, blows[struck].overtone) > 0
+  // The smith never speeds the face up, and when he works alone it never stops early.
+  claim if not blows[struck].is_visitors() { slowed >= 0 }
+  claim if blows[struck..].all(blow => not blow.is_visitors()) {
+    beat(blows, struck, blows[struck].overtone) > 0
+  }
 }
 
-// While the smith keeps time, each blow takes up the beat where the one before left it.
+// While the smith keeps time, each of his blows takes up the beat where the one before left it.
 pub proof fn never_jumps_between_blows(blows: [Blow], struck: Size, overtone: Overtone) {
-  require struck < blows.size
+  require struck < blows.size, not blows[struck].is_visitors()
   claim phase(blows, struck, overtone, ms_per_blow) == phase(blows, struck + 1, overtone, 0)
 }
 

@@ -23,3 +23,14 @@ test "tones half a hertz apart beat once in two seconds" {
 test "the beat hasn't drifted after a year of ringing" {
   expect phase(three_blows, 0, :mouth, 365 * 86_400_000) == 910_000
 }
+
+expect [0, 3].map(struck => sourest(three_blows, struck)) == [:mouth, :cheeks]
+
+test "the blows before a visitor's count back from the phases that it kept" {
+  hand = blow.Hand.visitor([0, 250_000, 0, 0, 0, 0, 0])
+  waking = Blow { at: middle, force: 50, overtone: :mouth, easing: -150, hand }
+  blows = [three_blows[0], waking, three_blows[2]]
+  expect [0, 1, 2, 3].map(struck => beat(blows, struck, :mouth)) == [350, 50, 200, 0]
+  expect [0, 1, 2, 3].map(struck => phase(blows, struck, :mouth, 0))
+    == [215_000, 250_000, 980_000, 0]
+}
