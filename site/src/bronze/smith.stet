@@ -6,9 +6,13 @@ import ./casting { Pair }
 import ./overtone { Overtone }
 import ./point { Point }
 import ./shape { Probe }
+import ./tuning { beat }
 
 const round_count = 26
 const blow_count = 364
+
+// When he plans afresh, each blow mends this many millihertz, or else all that's left.
+const fresh_easing = 25
 
 // In each round every overtone gets two blows, one on each side to keep the gong even.
 pub fn plan_blows(pairs: [Pair], seed: Int) -> List<Blow> {
@@ -39,6 +43,39 @@ fn plan_course(overtone: Overtone, pair: Pair, edit rng: Rng) -> List<Blow> {
     force: forces[round],
     overtone,
     easing: (sourness / 2.0 * effects[round] / effects.sum()).round().to_int_clamped(1, 1_000),
+  })
+}
+
+// The blows that tune a gong which has these beats after `struck` blows, one for each overtone.
+pub fn plan_afresh(pairs: [Pair], seed: Int, struck: Size, beats: [Size; 7]) -> List<Blow> {
+  claim every blow in result { not blow.is_visitors() }
+  claim every overtone: Overtone { beat(result, 0, overtone) == beats[Int(overtone)] }
+  claim every overtone: Overtone {
+    result.count(blow => blow.overtone == overtone) == beats[Int(overtone)].ceil_div(25)
+  }
+
+  // Each plan on a strip has places of its own, or he would keep deepening the same dents.
+  var rng = random.stream(seed, 100 + struck)
+  var left = beats, blows = List<Blow>()
+  while most_overdue(beats, left) is some(overtone) {
+    sourness = left[Int(overtone)]
+    place = choose_place(pairs[Int(overtone)], edit rng).0.spot()
+
+    // As before, he changes sides to keep the gong even, and taps more lightly toward the end.
+    at = if sourness.ceil_div(fresh_easing) % 2 == 0 { place } else { place.mirrored() }
+    easing = min(sourness, fresh_easing)
+    blows.push(Blow { at, force: min(15 + sourness / 16, 90), overtone, easing })
+    left[Int(overtone)] -= easing
+  }
+
+  blows
+}
+
+// An overtone's blows share the plan out equally, and each is due in the middle of its own part.
+fn most_overdue(beats: [Size; 7], left: [Size; 7]) -> Overtone? {
+  Overtone.all.filter(overtone => left[Int(overtone)] > 0).max_by(overtone => {
+    to_come = F64(left[Int(overtone)].ceil_div(fresh_easing))
+    (to_come - 0.5) / F64(beats[Int(overtone)].ceil_div(fresh_easing))
   })
 }
 
