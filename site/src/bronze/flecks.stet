@@ -122,6 +122,16 @@ pub fn Sheet.go_to(edit self, struck: Size) {
   while @struck > struck { @take_back() }
 }
 
+// Takes back the blows that have landed, as far as the first that `blows` doesn't share.
+pub fn Sheet.set_blows(edit self, blows: [Blow]) {
+  claim @homes == old @homes and @blows == blows
+
+  var shared = 0
+  while shared < min(@struck, blows.size) and @blows[shared] == blows[shared] { shared += 1 }
+  @go_to(shared)
+  @blows = blows
+}
+
 fn Sheet.strike(edit self) {
   require @struck < @blows.size
 

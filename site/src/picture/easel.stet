@@ -9,7 +9,7 @@ import ../bronze/tuning { Phase }
 import ./camera { Camera }
 import ./painter { Light, paint }
 
-// All that a gong's picture depends on.
+// All that a gong's picture depends on, apart from its blows.
 pub data Scene {
   camera: Camera,
   struck: Size,
@@ -38,6 +38,13 @@ export fn Easel.new(seed: Int, blows: [Blow]) -> Easel {
     vibration: Vibration(pairs, places),
     vibration_above: Vibration(pairs, places.map(place => place.plus(Point { x: 0.0, y: 0.01 }))),
   }
+}
+
+export fn Easel.set_blows(edit self, blows: [Blow]) {
+  claim @sheet.homes == old @sheet.homes and @sheet.blows == blows
+  claim identical(@vibration, old @vibration)
+
+  @sheet.set_blows(blows)
 }
 
 export fn Easel.paint(edit self, scene: Scene) -> Picture {

@@ -1,6 +1,7 @@
 import ../bronze/flecks { hammered }
 import ../bronze/overtone { Overtone }
 import ../bronze/smith { plan_blows }
+import ../bronze/strip { Strip }
 import ../bronze/tuning { phase }
 
 const side = 300
@@ -71,4 +72,20 @@ test "on both sides of the gong, a fleck is lit or dark by the tremble of its ow
 
     expect lit > 100 and dark > 100
   }
+}
+
+test "an easel that's given other blows paints what a new one would, and can be given them back" {
+  pairs = cast(4)
+  strip = Strip(pairs, 4)
+  at = Point { x: 0.3, y: 0.6 }.spot()
+  struck = strip.with_blow(20, at, :nose, pairs, 4) else panic("it's the first")
+  var easel = Easel(4, strip.blows), fresh = Easel(4, struck.blows)
+  earlier = easel.paint(scene_at(strip.blows, 20, 0))
+  later = easel.paint(scene_at(strip.blows, 40, 0))
+
+  easel.set_blows(struck.blows)
+  expect easel.paint(scene_at(struck.blows, 40, 0)) == fresh.paint(scene_at(struck.blows, 40, 0))
+  expect easel.paint(scene_at(struck.blows, 20, 0)) == earlier
+  easel.set_blows(strip.blows)
+  expect easel.paint(scene_at(strip.blows, 40, 0)) == later
 }
