@@ -6,6 +6,7 @@
   --night: rgb(13 11 10);  /* The canvas is painted with this too, in picture/color.stet. */
   --gold: #e0ae5e;
   --verdigris: #6fe3c8;
+  --visitor: #ff8fc7;
   --faint: #a69681;
   --rule: #2e261e;
   --font-heading: "Iowan Old Style", "Palatino Linotype", Palatino, Georgia, serif;

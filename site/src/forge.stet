@@ -4,9 +4,10 @@ import router
 import ./bronze/casting { cast }
 import ./bronze/instant { Instant, poured }
 import ./bronze/overtone { Overtone }
-import ./bronze/smith { plan_blows }
+import ./bronze/point { Spot }
+import ./bronze/strip { Strip }
 import ./bronze/tremble { Mix }
-import ./bronze/tuning { beat, ms_per_blow }
+import ./bronze/tuning { beat, ms_per_blow, sourest }
 
 // The gong rings on while the smith rests, unless time itself is frozen.
 pub type Pace = ringing | hammering | frozen
@@ -23,13 +24,27 @@ var is_hidden = false
 // How often `now` has been set, rather than left to run.
 pub var jumps = 0
 
+// The visitor struck after `from` blows, which made this strip.
+type Strike { from: Size, strip: Strip }
+
+// All that can be taken back, with the latest last.
+var strikes: List<Strike> = []
+pub var is_striking = false
+
 pub live pairs = cast(@seed)
-pub live blows = plan_blows(@pairs, @seed)
+live smiths_strip = Strip(@pairs, @seed)
+live strip = @strikes.last()?.strip else @smiths_strip
+pub live strike_count = @strikes.size
+pub live blows = @strip.blows
 pub live blow_count = @blows.size
 pub live struck = @now.struck
+pub live showing = @blows.get(@struck - 1)
 pub live heat = @now.heat()
 pub live beats = Overtone.all.map(overtone => beat(@blows, @struck, overtone))
 pub live phases = @now.phases(@blows)
+
+// The overtone that the visitor's next blow would work on.
+pub live target = @mix.chosen() else sourest(@blows, @struck)
 
 // The gong and the smith both wait for a hidden tab to come back.
 pub live is_running = @pace != :frozen and not @is_hidden
@@ -44,6 +59,8 @@ fn seed_in_address() -> Seed? { Seed.of(try router.query("gong")?.to_int()) }
 
 pub fn pour(new_seed: Seed) {
   @seed = new_seed
+  @strikes = []
+  @is_striking = false
   @now = poured
   @jumps += 1
   @pace = :ringing
@@ -66,6 +83,20 @@ pub fn hammer() {
   @pace = if @struck < @blow_count { :hammering } else { :ringing }
 }
 
+// Returns false, and changes nothing, if the visitor's arm is tired.
+pub fn strike(at: Spot) -> Bool {
+  from = @struck
+  replanned = @strip.with_blow(from, at, @target, @pairs, @seed) else return false
+  @strikes.push(Strike { from, strip: replanned })
+  go_to(from + 1)
+  true
+}
+
+pub fn take_back() {
+  if @strikes.pop() is some(latest) { go_to(latest.from) }
+}
+
+pub fn toggle_striking() { @is_striking = not @is_striking }
 pub fn set_mix(new_mix: Mix) { @mix = new_mix }
 pub fn rest() { @pace = :ringing }
 pub fn freeze() { @pace = :frozen }

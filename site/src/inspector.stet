@@ -27,10 +27,6 @@ pub fn pick(scene: Scene, x: F64, y: F64) {
   choose(fleck_at(point, @homes, forge.pairs, forge.blows, scene) else return)
 }
 
-pub fn pick_middle(scene: Scene) {
-  pick(scene, F64(viewport.lens.width) / 2.0, F64(viewport.lens.height) / 2.0)
-}
-
 fn choose(id: FleckId) {
   @chosen = id
   look_from(close_up)
@@ -59,7 +55,11 @@ pub view Inspector() {
     } else {
       <h2>"One fleck"</h2>
       <p class="hint">
-        "Touch the gong anywhere to zoom to a single fleck, and light up every blow that moves it."
+        if forge.is_striking {
+          "A touch strikes the gong for now. Stop striking, and a touch will zoom to a single fleck."
+        } else {
+          "Touch the gong anywhere to zoom to a single fleck, and light up every blow that moves it."
+        }
       </p>
       <button class="small" on.click={choose(Random.below(fleck_count))}>"Pick one for me"</button>
     }

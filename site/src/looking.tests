@@ -48,3 +48,18 @@ pub fn slide(tab: BrowserTab, slider: Str, to: Int) {
   tab.type(slider, "{to}")
   wait_for_a_frame()
 }
+
+pub fn click_at(tab: BrowserTab, point: Point) {
+  (x, y) = pixel_of(tab, point)
+  tab.point_at(css("#gong"), x, y)
+  tab.pointer_down()
+  tab.pointer_up()
+}
+
+pub fn open_to_strike(seed: Int) -> BrowserTab {
+  tab = open_gong("/?gong={seed}")
+  tab.click("Strike it yourself")
+  tab
+}
+
+pub fn strike_middle(tab: BrowserTab) { tab.press_in(css("#gong"), "enter") }

@@ -7,6 +7,7 @@ import ./inspector
 import ./picture/easel { Easel, Scene }
 import ./picture/marks { Marks }
 import ./sifting
+import ./striking
 import ./viewport
 
 live scene = Scene {
@@ -24,6 +25,12 @@ live overlay = Marks {
   spotlight: inspector.spotlight,
 }
 
+live enter_does = if forge.is_striking { "strikes it" } else { "picks a fleck" }
+
+fn touch(x: F64, y: F64) {
+  if forge.is_striking { striking.strike(x, y) } else { inspector.pick(@scene, x, y) }
+}
+
 pub view Stage() {
   var pointers = gestures.Pointers.new()
 
@@ -32,16 +39,17 @@ pub view Stage() {
       id="gong"
       key={forge.seed}
       class.zoomed={viewport.scale > 1.0}
+      class.armed={forge.is_striking}
       role="img"
-      aria-label="The gong. Plus and minus zoom, the arrows move, and Enter picks a fleck."
+      aria-label="The gong. Plus and minus zoom, the arrows move, and Enter {@enter_does}."
       tabindex="0"
       on.mount={await animate(element)}
       on.pointerdown={if event.button == 0 { @pointers.press(event) }}
       on.pointermove={if @pointers.move(event) is some(motion) { viewport.follow(motion) }}
-      on.pointerup={if @pointers.lift(event) { inspector.pick(@scene, event.x, event.y) }}
+      on.pointerup={if @pointers.lift(event) { touch(event.x, event.y) }}
       on.pointercancel={@pointers.cancel(event)}
       on.wheel.prevent={viewport.follow(gestures.wheel(event, always_zooms: true))}
-      on.keydown.enter={inspector.pick_middle(@scene)}
+      on.keydown.enter={touch(F64(viewport.lens.width) / 2.0, F64(viewport.lens.height) / 2.0)}
       on.keydown={
         motion =
           gestures.key(event, F64(viewport.lens.width), F64(viewport.lens.height)) else return
@@ -61,9 +69,16 @@ fn animate(canvas: HTMLCanvasElement) {
   pen = canvas.get_context("2d") else return
   measure(canvas)
   ResizeObserver(_ => measure(canvas)).observe(canvas)
-  var gong = Easel(forge.seed, forge.blows)
+  var blows = forge.blows
+  var gong = Easel(forge.seed, blows)
   var painted: (Scene, Marks)? = none
   loop {
+    if blows != forge.blows {
+      blows = forge.blows
+      gong.set_blows(blows)
+      painted = none
+    }
+
     if painted != (@scene, @overlay) {
       picture = gong.paint(@scene)
       show(pen, ImageData(Uint8ClampedArray(picture.pixels), @scene.camera.width))

@@ -2,6 +2,7 @@
 import icons { Icon }
 import ./forge
 import ./inspector
+import ./striking { Striking }
 import ./wording { beat_in_words }
 
 const strip_height = 40.0
@@ -60,6 +61,7 @@ pub view Timeline() {
         on.pointerdown={if forge.pace == :hammering { forge.rest() }}
       />
     </div>
+    <Striking/>
   </section>
 }
 

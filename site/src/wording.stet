@@ -1,4 +1,5 @@
 // How the page writes its measurements.
+import ./bronze/blow { Blow }
 
 pub fn hertz(millihertz: Int) -> Text { "{millihertz / 1_000}.{(millihertz % 1_000).zero_pad(3)}" }
 
@@ -6,6 +7,13 @@ pub fn beat_in_words(millihertz: Int) -> Text {
   if millihertz == 0 { return "in tune" }
   seconds = 1_000.0 / F64(millihertz)
   "beats every {seconds.to_fixed(if seconds < 10.0 { 2 } else { 0 })} s"
+}
+
+pub fn blow_in_words(blow: Blow) -> Text {
+  (whose, overtone) = (if blow.is_visitors() { "Your" } else { "The smith's" }, blow.overtone.label)
+  if blow.easing == 0 { return "{whose} blow left {overtone} as it was." }
+  change = if blow.easing > 0 { "slowed" } else { "quickened" }
+  "{whose} blow {change} {overtone} by {hertz(blow.easing.abs())} Hz."
 }
 
 pub fn distance_in_words(millimeters: F64) -> Text {

@@ -1,0 +1,213 @@
+import test_tabs { BrowserTab, TestColor, css, wait }
+import ./bronze/point { Point }
+import ./looking {
+  click_at, color_of, counts, glimpse, listed_beats, open_gong, open_to_strike, slide,
+  strike_middle, wait_for_a_frame,
+}
+
+with test_tabs
+
+fn count(tab: BrowserTab) -> Text { tab.texts(css(".count"))[0] }
+
+fn expect_blow(tab: BrowserTab, blow: Int, last: Int, line: Str) {
+  expect tab.texts(css(".count, .outcome")) == ["Blow {blow} of {last}", line]
+  expect tab.value("Blow") == "{blow}" and tab.attribute("Blow", "max") == "{last}"
+}
+
+test "a blow works on the sourest overtone, and can be taken back" {
+  tab = open_to_strike(7)
+  tab.click("Freeze")
+  var tones = tab.texts(css(".layer small"))
+  strike_middle(tab)
+  expect_blow(tab, 1, 299, "Your blow slowed Nose by 0.499 Hz.")
+  tones[4] = "1100.000 and 1100.857 Hz"
+  expect tab.texts(css(".layer small")) == tones and tab.is_visible("One fleck")
+
+  // The gong is cold, apart from the flash.
+  wait_for_a_frame()
+  expect color_of(tab, Point { x: 0.3, y: 0.0 }).r < 160
+  expect color_of(tab, Point { x: 0.022, y: 0.0 }).r > 190
+
+  strike_middle(tab)
+  expect_blow(tab, 2, 315, "Your blow quickened Brows by 0.364 Hz.")
+  for _ in 0..2 { tab.click("Take it back") }
+  expect count(tab) == "Blow 0 of 364" and tab.is_disabled("Take it back")
+  expect not tab.has_text(css(".striking"), "blow")
+  tab.type("Blow", "1")
+  expect_blow(tab, 1, 364, "The smith's blow slowed Cheeks by 0.042 Hz.")
+}
+
+fn thumbnail_reds(tab: BrowserTab) -> List<List<Int>> {
+  List.filled_by(7, row => List.filled_by(30, step => {
+    point = Point.polar(0.65 * F64(step), 2.4 * F64(step))
+    Int(
+      tab.color_at(css(".layers li:nth-child({row + 1}) canvas"), 22.0 + point.x, 22.0 + point.y).r
+    )
+  }))
+}
+
+test "a chosen overtone can be stilled alone, and woken again even while it's damped" {
+  set_time_limit(120s)
+  tab = open_to_strike(7)
+  tab.type("Sieve", "90")
+  tab.click(css(".layer", showing: "Nose"))
+  for slowed in ["0.499", "0.499", "0.358"] {
+    strike_middle(tab)
+    expect tab.is_visible("Your blow slowed Nose by {slowed} Hz.")
+  }
+
+  expect count(tab) == "Blow 3 of 266" and listed_beats(tab)[4] == 0
+  before = thumbnail_reds(tab)
+  wait_for_a_frame()
+  for row, reds in thumbnail_reds(tab) { expect (reds == before[row]) == (row == 4) }
+
+  for mix in ["Alone", "The rest"] {
+    tab.click(mix)
+    strike_middle(tab)
+    expect_blow(tab, 4, 287, "Your blow quickened Nose by 0.499 Hz.")
+    tab.click("Take it back")
+  }
+}
+
+test "the smith calms a face that's been woken, and leaves the same flecks holding on" {
+  set_time_limit(120s)
+  tab = open_to_strike(7)
+  tab.type("Sieve", "67")
+  slide(tab, "Blow", 364)
+  expect counts(tab)[0] == 71_534
+  strike_middle(tab)
+  expect count(tab) == "Blow 365 of 385"
+  expect tab.texts(css(".layer .beat"))[0] == "beats every 2.00 s"
+
+  tab.set_frame_rate(10)
+  wait(500ms)
+  expect counts(tab)[0] != 71_534
+  tab.click("Hammer")
+  wait(1_800ms)
+  expect count(tab) == "Blow 384 of 385"
+  wait(100ms)
+  expect count(tab) == "Blow 385 of 385" and tab.is_visible("Every overtone is in tune")
+  expect counts(tab)[0] == 71_534
+  tab.click("Hammer")
+  expect count(tab) == "Blow 1 of 385"
+}
+
+fn picture_at(tab: BrowserTab, blow: Int) -> (List<TestColor>, List<Int>) {
+  slide(tab, "Blow", blow)
+  (glimpse(tab), counts(tab))
+}
+
+test "a blow keeps the earlier pictures, and taking it back restores those that it replaced" {
+  set_time_limit(120s)
+  tab = open_to_strike(7)
+  tab.type("Sieve", "67")
+  tab.click("Freeze")
+  before = [100, 200].map(blow => picture_at(tab, blow))
+  strike_middle(tab)
+  expect_blow(tab, 201, 281, "Your blow slowed Nose by 0.444 Hz.")
+  expect tab.attribute("Freeze", "aria-pressed") == "true"
+  mine = picture_at(tab, 201)
+  expect mine != before[1]
+  expect picture_at(tab, 200) == before[1] and picture_at(tab, 100) == before[0]
+
+  strike_middle(tab)
+  expect count(tab) == "Blow 101 of 270"
+  expect picture_at(tab, 201) != mine
+  tab.click("Take it back")
+  expect count(tab) == "Blow 100 of 281" and picture_at(tab, 201) == mine
+  expect_blow(tab, 201, 281, "Your blow slowed Nose by 0.444 Hz.")
+  tab.click("Take it back")
+  expect count(tab) == "Blow 200 of 364"
+}
+
+test "striking and taking back each stop the smith" {
+  tab = open_to_strike(7)
+  tab.click("Hammer")
+  strike_middle(tab)
+  wait(500ms)
+  expect tab.value("Blow") == "2"
+  tab.click("Hammer")
+  tab.click("Take it back")
+  wait(500ms)
+  expect count(tab) == "Blow 1 of 364"
+}
+
+test "a picked fleck stays picked, and lists the visitor's blow" {
+  tab = open_gong("/?gong=44")
+  tab.press_in(css("#gong"), "enter")
+  wait(2s)
+  tab.click("Show all")
+  tab.type("Blow", "364")
+  tab.click(css(".layer", showing: "Lace"))
+  tab.click("Strike it yourself")
+  strike_middle(tab)
+  expect_blow(tab, 365, 378, "Your blow quickened Lace by 0.313 Hz.")
+  expect tab.is_visible("Fleck 4")
+  expect tab.texts(css(".blows button"))[..13].join(" ")
+    == "6 19 20 67 68 151 152 308 313 314 331 332 365"
+  expect tab.texts(css(".history"))[0].starts_with("13 blows have moved it 0.7 mm")
+}
+
+const tired = "Your arm is tired. Take a blow back."
+
+test "the strip holds 60 of the visitor's blows, and a pour forgets them" {
+  set_time_limit(180s)
+  tab = open_to_strike(311)
+  for blow in 1..=60 {
+    strike_middle(tab)
+    expect tab.is_visible(match blow {
+      1..=3 => "Your blow quickened Lids by 0.374 Hz."
+      4 => "Your blow quickened Lids by 0.308 Hz."
+      else => "Your blow left Lids as it was."
+    })
+  }
+
+  wait_for_a_frame()
+  expect tab.is_visible("880.000 and 883.000 Hz")
+  expect count(tab) == "Blow 60 of 449" and counts(tab)[2] == 100_000
+  strike_middle(tab)
+  wait(3s)
+  expect_blow(tab, 60, 449, tired)
+
+  // A refused blow doesn't even stop the smith.
+  tab.click("Hammer")
+  expect not tab.is_visible(tired)
+  strike_middle(tab)
+  wait(1s)
+  expect_blow(tab, 71, 449, tired)
+  wait(1_500ms)
+  expect tab.has_text(css(".outcome"), "The smith's blow slowed")
+
+  tab.click("Take it back")
+  expect_blow(tab, 59, 448, "Your blow left Lids as it was.")
+  tab.type("Blow", "3")
+  strike_middle(tab)
+  expect count(tab) == "Blow 4 of 393"
+  tab.click("Pour")
+  expect count(tab) == "Blow 0 of 364" and tab.is_disabled("Take it back")
+  expect tab.attribute("Strike it yourself", "aria-pressed") == "false"
+}
+
+test "a click off the disc, a drag and a pinch land nothing, and a click on it lands one blow" {
+  (tab, gong) = (open_to_strike(7), css("#gong"))
+  click_at(tab, Point { x: -1.0, y: 1.0 })
+  click_at(tab, Point { x: 1.02, y: 0.0 })
+
+  tab.point_at(gong, 200.0, 300.0)
+  tab.pointer_down()
+  tab.point_at(gong, 260.0, 300.0)
+  tab.pointer_up()
+
+  tab.finger_down(gong, 200.0, 300.0)
+  tab.finger_down(gong, 260.0, 300.0, finger: 2)
+  tab.finger_move(gong, 400.0, 300.0, finger: 2)
+  tab.finger_up(finger: 2)
+  tab.finger_up()
+  expect count(tab) == "Blow 0 of 364" and tab.is_disabled("Take it back")
+
+  click_at(tab, Point { x: 0.2, y: 0.2 })
+  expect tab.value("Blow") == "1" and tab.is_visible("One fleck") and tab.address() == "/?gong=7"
+  tab.click("Strike it yourself")
+  click_at(tab, Point { x: 0.2, y: 0.2 })
+  expect tab.value("Blow") == "1" and not tab.is_visible("One fleck")
+}
