@@ -20,13 +20,17 @@ fn toggle() {
 }
 
 task give_cues {
-  var last_blow = forge.struck
+  var last_blow = forge.struck, last_strike_count = forge.strike_count
   loop {
     sent = @setting
     has_started_over = forge.pace == :hammering and forge.struck < last_blow
-    is_new_blow = @is_heard and (forge.struck > last_blow or has_started_over)
+
+    // Taking a blow back may go forward along the strip.
+    has_taken_back = forge.strike_count < last_strike_count
+    is_new_blow =
+      @is_heard and not has_taken_back and (forge.struck > last_blow or has_started_over)
     force = if is_new_blow { forge.blows[forge.struck - 1].force } else { 0 }
-    last_blow = forge.struck
+    (last_blow, last_strike_count) = (forge.struck, forge.strike_count)
     Speaker.follow(cues_at(forge.blows, forge.now, forge.mix, @is_heard), force)
     await until @setting != sent
   }

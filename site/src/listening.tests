@@ -4,7 +4,7 @@ import ./bronze/instant { Instant }
 import ./bronze/overtone { Overtone }
 import ./bronze/smith { plan_blows }
 import ./bronze/voice { Cue }
-import ./looking { listed_beats, open_gong }
+import ./looking { listed_beats, open_gong, open_to_strike, strike_middle }
 
 with test_tabs
 
@@ -109,6 +109,18 @@ test "the first blow knocks when the smith starts over, but not when you go back
   heard = knocks()
   tab.type("Blow", "1")
   expect knocks() == heard
+}
+
+test "a visitor's blow knocks at half a swing, and the sound follows it there and back"
+    with Speaker = FakeSpeaker {} {
+  tab = open_to_strike(7)
+  tab.type("Blow", "364")
+  tab.click("Hear it ring")
+  strike_middle(tab)
+  expect knocks() == [50] and latest_cues().map(cue => cue.beat) == [500, 0, 0, 0, 0, 0, 0]
+  tab.type("Blow", "10")
+  tab.click("Take it back")
+  expect knocks() == [50] and latest_cues().all(cue => cue.beat == 0)
 }
 
 // So whatever puts the sound out of step can't keep it there.
