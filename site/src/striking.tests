@@ -111,7 +111,7 @@ test "a blow keeps the earlier pictures, and taking it back restores those that 
   expect picture_at(tab, 200) == before[1] and picture_at(tab, 100) == before[0]
 
   strike_middle(tab)
-  expect count(tab) == "Blow 101 of 270"
+  expect count(tab) == "Blow 101 of 270" and tab.count(css(".visitors")) == 1
   expect picture_at(tab, 201) != mine
   tab.click("Take it back")
   expect count(tab) == "Blow 100 of 281" and picture_at(tab, 201) == mine

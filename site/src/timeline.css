@@ -8,10 +8,15 @@
 /* The bars are inset by half of the thumb's width, so that it stands right over its own blow. */
 .strip { position: relative; height: 2.75rem; padding: 0.25rem 6px }
 .strip svg { display: block; width: 100%; height: 100%; overflow: visible }
-.strip path { stroke-width: 0.55 }
 .landed { stroke: var(--gold) }
 .to-come { stroke: #6b4c2a }
 .lit { stroke: var(--verdigris); stroke-width: 2px; vector-effect: non-scaling-stroke }
+
+/* A visitor's bar has a dot at its foot, so that even a short one stands out. */
+.visitors { stroke: var(--visitor) }
+.visitors.later { stroke: #b8568c }
+.visitors path { stroke-width: max(2px, 0.3vw); vector-effect: non-scaling-stroke }
+.visitors line { stroke-width: 8px; stroke-linecap: round; vector-effect: non-scaling-stroke }
 
 input { position: absolute; inset: 0; width: 100%; height: 100%; margin: 0; padding: 0 }
 input { appearance: none; background: none; cursor: ew-resize; touch-action: pan-y }

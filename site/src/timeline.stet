@@ -1,5 +1,6 @@
-// The smith's blows, as a strip to drag through. Each has a bar as tall as the gong was sour.
+// The blows, as a strip to drag through. Each has a bar as tall as the gong was sour.
 import icons { Icon }
+import ./bronze/blow { Blow }
 import ./forge
 import ./inspector
 import ./striking { Striking }
@@ -15,22 +16,40 @@ live verdict = if @fastest_beat == 0 {
   "The sourest overtone {beat_in_words(@fastest_beat)}"
 }
 
-live bar_heights = List.filled_by(
-  forge.blow_count,
-  index => 3.0 + (strip_height - 3.0) * sourness(index) / sourness(0),
-)
+live bar_heights = heights_of(forge.blows)
 
-fn sourness(struck: Int) -> F64 { F64(forge.blows[struck..].sum(blow => blow.easing)) }
+live visitors_numbers = List
+  .filled_by(forge.blow_count, index => index + 1)
+  .filter(number => forge.blows[number - 1].is_visitors())
 
-// The bars of the blows after `from`, up to and including `to`.
+// A visitor can make the gong sourer than it was poured, so the tallest bar may be any of them.
+fn heights_of(blows: [Blow]) -> List<F64> {
+  var sourness = List.filled(blows.size, 0), so_far = 0, worst = 0
+  for index, blow in reverse blows {
+    so_far += blow.easing
+    sourness[index] = so_far
+    worst = max(worst, so_far)
+  }
+
+  sourness.map(sour => 3.0 + (strip_height - 3.0) * F64(sour) / F64(worst))
+}
+
+fn bar(number: Int) -> Text {
+  "M{number} {strip_height}v-{@bar_heights[number - 1].to_fixed(1)}"
+}
+
+// The bars of the smith's blows after `from`, up to and including `to`.
 fn bars(from: Int, to: Int) -> Text {
   var path = ""
   for index in from..to {
-    path.add("M{index + 1} {strip_height}v-{@bar_heights[index].to_fixed(1)}")
+    if not forge.blows[index].is_visitors() { path.add(bar(index + 1)) }
   }
 
   path
 }
+
+// On a short strip, a bar of the usual width would hang off the end.
+live bar_width = min(0.55, 0.003 * F64(forge.blow_count))
 
 pub view Timeline() {
   <section class="timeline" aria-label="The hammering">
@@ -43,10 +62,17 @@ pub view Timeline() {
       <svg
         viewBox="0 0 {forge.blow_count} {strip_height}"
         preserveAspectRatio="none"
+        stroke-width={@bar_width}
         aria-hidden="true"
       >
         <path class="landed" d={bars(0, forge.struck)}/>
         <path class="to-come" d={bars(forge.struck, forge.blow_count)}/>
+        for number in @visitors_numbers {
+          <g class="visitors" class.later={number > forge.struck}>
+            <path d={bar(number)}/>
+            <line x1={number} x2={number} y1={strip_height} y2={strip_height}/>
+          </g>
+        }
         for number in inspector.movers {
           <line class="lit" x1={number} x2={number} y1="0" y2={strip_height}/>
         }

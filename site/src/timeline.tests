@@ -1,6 +1,8 @@
-import test_tabs { css, wait }
+import test_tabs { BrowserTab, css, wait }
 import ./bronze/point { Point }
-import ./looking { color_of, counts, glimpse, open_gong, slide, wait_for_a_frame }
+import ./looking {
+  color_of, counts, glimpse, open_gong, open_to_strike, slide, strike_middle, wait_for_a_frame,
+}
 
 with test_tabs
 
@@ -134,6 +136,38 @@ test "the strip has a gold bar for each blow that has landed, and names the quic
   // These all have one digit before the point, so they sort as their numbers do.
   quickest = tab.texts(css(".layer .beat")).sorted()[0]
   expect tab.texts(css(".verdict")) == ["The sourest overtone {quickest}"]
+}
+
+// The number and the height of each bar in a path.
+fn bars_of(tab: BrowserTab, selector: Str) -> List<(Int, F64)> {
+  path = tab.attribute(css(selector), "d") else panic("that's a path")
+  path.split('M').list()[1..].map(piece => {
+    (number, height) = piece.cut_text(" 40v-")
+    (number.to_int() else panic("no number"), height?.to_float() else panic("no height"))
+  })
+}
+
+test "a visitor's bars are apart from the smith's, and a gong that's made sourer still fits" {
+  tab = open_to_strike(311)
+  for blow in [200, 2, 3] {
+    tab.type("Blow", "{blow}")
+    strike_middle(tab)
+  }
+
+  tab.type("Blow", "3")
+  expect tab.count(css(".visitors")) == 2
+  [landed, third, fourth, to_come] = [
+    "path.landed",
+    ".visitors:not(.later) path",
+    ".later path",
+    ".to-come",
+  ].map(selector => bars_of(tab, selector)) else panic("there are four")
+
+  expect landed.size == 2 and third[0].0 == 3 and fourth[0].0 == 4
+  expect third[0].1 < fourth[0].1 and to_come[0] == (5, 40.0)
+  all = landed + third + fourth + to_come
+  expect tab.texts(css(".count")) == ["Blow 3 of {all.size}"]
+  expect all.all(((_, height)) => 3.0 <= height <= 40.0)
 }
 
 test "the blows dent even a plain disc, and going back smooths it again" {
