@@ -1,4 +1,5 @@
-// Pours all 9,999 gongs, and lists any that has no face or that beats too slowly or too fast.
+// Pours all 9,999 gongs, and lists any that has no face, that beats too slowly or too fast, or
+// that has no good place to chalk.
 import parallel
 import /site/src/bronze/casting { cast }
 import /site/src/bronze/mould { Mould }
@@ -8,6 +9,7 @@ import /site/src/bronze/sieve { keeps }
 import /site/src/bronze/smith { plan_blows }
 import /site/src/bronze/tremble { Vibration }
 import /site/src/bronze/tuning { beat }
+import /site/src/bronze/visitor { good_place, worth_of }
 
 fn fault_of(seed: Int) -> Text? {
   (pairs, flawed) = (cast(seed), Mould(seed))
@@ -26,6 +28,10 @@ fn fault_of(seed: Int) -> Text? {
   for overtone in Overtone.all {
     speed = beat(blows, 0, overtone)
     if not 650 < speed < 1_750 { return "Gong {seed} has a beat of {speed} mHz." }
+    pair = pairs[Int(overtone)]
+    if worth_of(pair, good_place(pair)) <= 450 {
+      return "Gong {seed} has no good place for {overtone.label}."
+    }
   }
 
   none

@@ -1,6 +1,8 @@
 // Helpers that the page's tests share.
 import test_tabs { BrowserTab, TestColor, css, open_blank_tab, wait }
+import ./bronze/casting { cast }
 import ./bronze/point { Point }
+import ./bronze/visitor { good_place }
 
 // Painting is slow in a test, so the window is small and has few frames.
 pub fn open_gong(address: Str = "/") -> BrowserTab {
@@ -63,3 +65,14 @@ pub fn open_to_strike(seed: Int) -> BrowserTab {
 }
 
 pub fn strike_middle(tab: BrowserTab) { tab.press_in(css("#gong"), "enter") }
+
+// Where each overtone's chalk ring belongs.
+pub fn chalk_places(seed: Int) -> List<Point> { cast(seed).map(pair => good_place(pair).point()) }
+
+// Whether the canvas has a white ring, 38 pixels across, round this point.
+pub fn is_ringed(tab: BrowserTab, point: Point) -> Bool {
+  (x, y) = pixel_of(tab, point)
+  [(19.0, 0.0), (-19.0, 0.0), (0.0, 19.0), (0.0, -19.0)].all(((across, down)) => {
+    tab.color_at(css("#gong"), x + across, y + down).b > 245
+  })
+}

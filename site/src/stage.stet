@@ -23,6 +23,7 @@ live overlay = Marks {
   heat: forge.heat,
   flashes: marks.flashes(forge.blows, forge.now),
   spotlight: inspector.spotlight,
+  chalk: striking.chalk,
 }
 
 live enter_does = if forge.is_striking { "strikes it" } else { "picks a fleck" }

@@ -1,8 +1,19 @@
 // The visitor's own hammer, and a line on what the blow that's showing did.
 import icons { Icon }
+import ./bronze/point { Point, Spot }
+import ./bronze/visitor { good_place }
 import ./forge
+import ./picture/marks { chalk_radius }
 import ./viewport
 import ./wording { blow_in_words }
+
+live good_places = forge.pairs.map(good_place)
+
+pub live chalk: Spot? = if forge.is_striking and forge.beats[Int(forge.target)] > 0 {
+  @good_places[Int(forge.target)]
+} else {
+  none
+}
 
 // The forge's count of jumps and its blow, when one of the visitor's was last refused.
 var refused_at: (Int, Int)? = none
@@ -22,10 +33,16 @@ action allow_time_to_read() {
 pub fn strike(x: F64, y: F64) {
   point = viewport.lens.point_at(x, y)
   if point.radius() > 1.0 { return }
-  if not forge.strike(point.spot()) {
+  if not forge.strike(landing_place(point)) {
     @refused_at = (forge.jumps, forge.struck)
     allow_time_to_read()
   }
+}
+
+fn landing_place(aim: Point) -> Spot {
+  center = @chalk else return aim.spot()
+  is_in_ring = aim.distance_to(center.point()) * viewport.lens.radius <= chalk_radius
+  if is_in_ring { center } else { aim.spot() }
 }
 
 pub view Striking() {

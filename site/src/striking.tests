@@ -1,8 +1,8 @@
 import test_tabs { BrowserTab, TestColor, css, wait }
 import ./bronze/point { Point }
 import ./looking {
-  click_at, color_of, counts, glimpse, listed_beats, open_gong, open_to_strike, slide,
-  strike_middle, wait_for_a_frame,
+  chalk_places, is_ringed, click_at, color_of, counts, glimpse, listed_beats, open_gong,
+  open_to_strike, slide, strike_middle, wait_for_a_frame,
 }
 
 with test_tabs
@@ -60,6 +60,7 @@ test "a chosen overtone can be stilled alone, and woken again even while it's da
   before = thumbnail_reds(tab)
   wait_for_a_frame()
   for row, reds in thumbnail_reds(tab) { expect (reds == before[row]) == (row == 4) }
+  expect not chalk_places(7).any(place => is_ringed(tab, place))
 
   for mix in ["Alone", "The rest"] {
     tab.click(mix)
@@ -210,4 +211,45 @@ test "a click off the disc, a drag and a pinch land nothing, and a click on it l
   tab.click("Strike it yourself")
   click_at(tab, Point { x: 0.2, y: 0.2 })
   expect tab.value("Blow") == "1" and not tab.is_visible("One fleck")
+}
+
+test "clicks just inside the chalk ring tune the whole gong" {
+  set_time_limit(180s)
+  (tab, places) = (open_to_strike(7), chalk_places(7))
+  slide(tab, "Sieve", 67)
+  pixel = 2.14 / tab.bounding_box(css("#gong")).width
+  var struck = 0
+  while places.first_where(place => is_ringed(tab, place)) is some(ringed) {
+    beats = listed_beats(tab)
+    sourest = beats.find_where(beat => beat == beats.max()) else panic("there are seven")
+    click_at(tab, ringed.plus(Point.polar(18.0 * pixel, F64(struck))))
+    struck += 1
+    expect listed_beats(tab)[sourest] <= max(beats[sourest] - 450, 0)
+    wait_for_a_frame()
+  }
+
+  expect 20 <= struck <= 21 and count(tab) == "Blow {struck} of {struck}"
+  expect counts(tab)[0] == 71_534 and not tab.overflows_horizontally(css("html"))
+}
+
+test "the ring keeps its size and its place in a zoom, and draws in no blow from outside it" {
+  (tab, place) = (open_to_strike(7), chalk_places(7)[4])
+  tab.click("Freeze")
+  tab.click("Zoom in")
+  wait_for_a_frame()
+  nose = Point { x: 2.0 * place.x, y: 2.0 * place.y }
+  expect is_ringed(tab, nose)
+
+  pixel = 2.14 / tab.bounding_box(css("#gong")).width
+  [center, inside, outside] = [0.0, 20.0, 25.0].map(away => {
+    click_at(tab, nose.plus(Point { x: away * pixel, y: 0.0 }))
+    beat = listed_beats(tab)[4]
+    tab.click("Take it back")
+    beat
+  }) else panic("there are three")
+
+  expect inside == center and outside > center
+  tab.click("Strike it yourself")
+  wait_for_a_frame()
+  expect not is_ringed(tab, nose)
 }

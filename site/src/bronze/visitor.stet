@@ -1,7 +1,8 @@
 // What a visitor's blow does to the overtone that it works on.
+import math { pi }
 import ./blow { Force }
 import ./casting { Pair }
-import ./point { Spot }
+import ./point { Point, Spot }
 import ./shape { Probe }
 
 pub const half_swing: Force = 50
@@ -21,6 +22,17 @@ fn worth_of_swings(true_swing: F64, sharp_swing: F64) -> Worth {
   bending = sharp_swing.powi(2) + true_swing.powi(2)
   share = if bending == 0.0 { 0.5 } else { sharp_swing.powi(2) / bending }
   (1_000.0 * (share - 0.5)).round().to_int() else panic("a share is from 0 to 1")
+}
+
+// The best of a spread of places. They're all well clear of the middle and the rim, and on the
+// left, away from the zoom buttons.
+pub fn good_place(pair: Pair) -> Spot {
+  places = List.filled_by(2_000, step => {
+    angle = pi * (F64(step) * 0.618_034).floor_mod(1.0)
+    Point.polar(0.4 + 0.35 * F64(step) / 2_000.0, -angle).spot()
+  })
+
+  places.max_by(place => worth_of(pair, place)) else panic("there are places")
 }
 
 pub fn beat_after(beat: Size, worth: Worth) -> Size {

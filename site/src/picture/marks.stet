@@ -12,6 +12,9 @@ import ./paper { corners, fleck_reach }
 
 const flash_ms = 400
 
+// To the outside of the chalk ring, in pixels at any zoom.
+pub const chalk_radius = 22.0
+
 // A blow that has just landed. Its brightness fades from 1 to 0.
 pub data Flash { blow: Blow, brightness: F64 }
 
@@ -56,7 +59,7 @@ pub fn Spotlight.new(home: Spot, cut: Int, blows: [Blow], struck: Size) -> Spotl
   }
 }
 
-pub data Marks { heat: F64, flashes: List<Flash>, spotlight: Spotlight? }
+pub data Marks { heat: F64, flashes: List<Flash>, spotlight: Spotlight?, chalk: Spot? }
 
 pub fn flashes(blows: [Blow], now: Instant) -> List<Flash> {
   require now.struck <= blows.size
@@ -96,7 +99,19 @@ pub fn Marks.draw(self, pen: CanvasRenderingContext2D, camera: Camera, density: 
   }
 
   if @spotlight is some(spotlight) { spotlight.draw(pen, camera) }
+  if @chalk is some(place) { draw_chalk(pen, camera.pixel_of(place.point())) }
   pen.restore()
+}
+
+// The ring has dark edges, so that it shows on the brightest bronze.
+fn draw_chalk(pen: CanvasRenderingContext2D, middle: Pixel) {
+  circle(pen, middle, chalk_radius - 3.0)
+  pen.stroke_style = night(0.8)
+  pen.line_width = 6.0
+  pen.stroke()
+  pen.stroke_style = "white"
+  pen.line_width = 3.0
+  pen.stroke()
 }
 
 // Adds a soft ring of orange light, between two distances from `at`.
