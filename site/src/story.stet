@@ -1,9 +1,27 @@
 // A few words on what's happening, and the one thing to do next.
+import ./bronze/smith
 import ./forge
 import ./listening { Listen }
 import ./sifting
 
-type Chapter = hot | plain | coarse | bare | layer | peeled | sour | slowing | almost_still | still
+type Chapter =
+  | hot
+  | plain
+  | coarse
+  | bare
+  | layer
+  | peeled
+  | sour
+  | slowing
+  | almost_still
+  | still
+  | struck
+  | lull
+  | mending
+  | tuned_yourself
+
+// In millihertz. The smith's own plan is down to about this when his taps turn light.
+const faint_beat = 200
 
 live reached = current_chapter()
 
@@ -16,22 +34,41 @@ fn current_chapter() -> Chapter {
   if forge.mix is :only(_) { return :layer }
   if sifting.setting > 80 { return :bare }
   if forge.mix is :without(_) { return :peeled }
-  if forge.struck == 0 { return :sour }
-  if forge.struck == forge.blow_count { return :still }
-  if forge.struck < forge.blow_count * 3 / 4 { :slowing } else { :almost_still }
+  blow = forge.showing else return :sour
+  if forge.struck == forge.blow_count {
+    return if blow.is_visitors() { :tuned_yourself } else { :still }
+  }
+
+  if forge.beats.all(beat => beat == 0) { return :lull }
+  if blow.is_visitors() { return :struck }
+  if is_almost_still() { return :almost_still }
+  if forge.strike_count == 0 { :slowing } else { :mending }
+}
+
+// Once a visitor's blow has landed, a blow's number says nothing of how lively the face is.
+fn is_almost_still() -> Bool {
+  if forge.blows[..forge.struck].any(blow => blow.is_visitors()) {
+    forge.beats.all(beat => beat <= faint_beat)
+  } else {
+    forge.struck >= smith.blow_count * 3 / 4
+  }
 }
 
 table words(chapter: Chapter) -> Str {
-  :hot          => "A hundred thousand flecks of bronze, still glowing from the pour. The note is sour, and something in it is moving."
-  :plain        => "It looks like a plain brown disc. But as it rings, some of its flecks tremble far more than the rest."
-  :bare         => "So fine a sieve wears the face away. Slide it back, and the flecks will all return."
-  :coarse       => "The wildest flecks are the first to go. A finer sieve will show what the rest are hiding."
-  :layer        => "One overtone rings alone, and shakes just its own layer of the face loose."
-  :peeled       => "One overtone is damped. This is the face with that layer peeled away."
-  :sour         => "The flecks that hold on make a face. It crawls and chews exactly as fast as the clashing tones beat."
-  :slowing      => "Each blow brings two clashing tones a little closer. The beating slows, and so does the struggle."
-  :almost_still => "Only light taps now. It can hardly move."
-  :still        => "The last blow has landed, and nothing is left to beat. It's looking straight at you."
+  :hot            => "A hundred thousand flecks of bronze, still glowing from the pour. The note is sour, and something in it is moving."
+  :plain          => "It looks like a plain brown disc. But as it rings, some of its flecks tremble far more than the rest."
+  :bare           => "So fine a sieve wears the face away. Slide it back, and the flecks will all return."
+  :coarse         => "The wildest flecks are the first to go. A finer sieve will show what the rest are hiding."
+  :layer          => "One overtone rings alone, and shakes just its own layer of the face loose."
+  :peeled         => "One overtone is damped. This is the face with that layer peeled away."
+  :sour           => "The flecks that hold on make a face. It crawls and chews exactly as fast as the clashing tones beat."
+  :slowing        => "Each blow brings two clashing tones a little closer. The beating slows, and so does the struggle."
+  :almost_still   => "Only light taps now. It can hardly move."
+  :still          => "The last blow has landed, and nothing is left to beat. It's looking straight at you."
+  :struck         => "Your blow has landed. Some tones still clash, and the face moves as fast as they beat."
+  :lull           => "It's in tune, and holds still for now. The next blow is yours."
+  :mending        => "Each of the smith's blows brings two clashing tones a little closer, and slows the struggle."
+  :tuned_yourself => "You tuned it yourself. It's looking straight at you."
 }
 
 live next_step = if @reached == :bare {

@@ -1,5 +1,5 @@
 import test_tabs { BrowserTab, TestColor, css, role, wait }
-import ./looking { counts, glimpse, open_gong, slide }
+import ./looking { counts, glimpse, listed_beats, open_gong, open_to_strike, slide, strike_middle }
 
 with test_tabs
 
@@ -150,5 +150,35 @@ test "wherever the sieve is called too fine, the counts do just what the caption
     })
 
     expect kept[0] > kept[1] > kept[2] > kept[3] and kept[4] == 100_000
+  }
+}
+
+test "the captions stay true on a strip where the finished face has been woken" {
+  tab = open_to_strike(7)
+  tab.type("Sieve", "67")
+  tab.type("Blow", "364")
+  strike_middle(tab)
+
+  // Cheeks goes from 0.225 to 0.2 Hz at blow 377.
+  for (blow, said) in [
+    (0, "crawls and chews"), (272, "Each of the smith's"), (273, "hardly move"),
+    (364, "holds still for now"), (365, "Some tones still clash"), (366, "Each of the smith's"),
+    (376, "Each of the smith's"), (377, "hardly move"), (385, "The last blow has landed"),
+  ] {
+    tab.type("Blow", "{blow}")
+    expect tab.has_text(role(:status), said)
+  }
+}
+
+test "a lively face is never said to hardly move, however late the blow" {
+  tab = open_to_strike(311)
+  tab.type("Sieve", "67")
+  tab.type("Blow", "363")
+  tab.click(css(".layer", showing: "Lids"))
+  for _ in 0..4 { strike_middle(tab) }
+  tab.click("All")
+  for blow in 364..428 by 3 {
+    tab.type("Blow", "{blow}")
+    expect tab.has_text(role(:status), "hardly move") == listed_beats(tab).all(beat => beat <= 200)
   }
 }

@@ -229,6 +229,7 @@ test "clicks just inside the chalk ring tune the whole gong" {
   }
 
   expect 20 <= struck <= 21 and count(tab) == "Blow {struck} of {struck}"
+  expect tab.is_visible("You tuned it yourself. It's looking straight at you.")
   expect counts(tab)[0] == 71_534 and not tab.overflows_horizontally(css("html"))
 }
 

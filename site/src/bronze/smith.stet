@@ -9,7 +9,7 @@ import ./shape { Probe }
 import ./tuning { beat }
 
 const round_count = 26
-const blow_count = 364
+pub const blow_count = 364
 
 // When he plans afresh, each blow mends this many millihertz, or else all that's left.
 const fresh_easing = 25
