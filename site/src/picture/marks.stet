@@ -12,6 +12,9 @@ import ./paper { corners, fleck_reach }
 
 const flash_ms = 400
 
+// A small stage has no room for more, so only a fleck's first blows are numbered.
+const most_numbers = 40
+
 // To the outside of the chalk ring, in pixels at any zoom.
 pub const chalk_radius = 22.0
 
@@ -136,15 +139,14 @@ fn glow(
 }
 
 fn Spotlight.draw(self, pen: CanvasRenderingContext2D, camera: Camera) {
-  claim every lit in @blows {
-    draw_dent(lit: lit, fleck: @at) called and draw_number(lit: lit) called
-  }
-
+  spec first_forty = @blows[..min(@blows.size, 40)]
+  claim every lit in @blows { draw_dent(lit: lit, fleck: @at) called }
+  claim every lit in first_forty { draw_number(lit: lit) called }
   claim before draw_dent(_, _, lit, _) { @blows.has(lit) }
 
   // Each number goes in the place that was found for its own dent.
   claim before place_labels(_, fleck, dents) {
-    identical(fleck, @at) and identical(dents, @blows.map(lit => lit.blow.at.point()))
+    identical(fleck, @at) and identical(dents, first_forty.map(lit => lit.blow.at.point()))
   }
 
   claim before draw_number(_, place, lit) {
@@ -160,8 +162,9 @@ fn Spotlight.draw(self, pen: CanvasRenderingContext2D, camera: Camera) {
   pen.fill_style = night(0.18)
   pen.fill_rect(0, 0, camera.width, camera.height)
   for lit in @blows { draw_dent(pen, camera, lit, @at) }
-  places = place_labels(camera, @at, @blows.map(lit => lit.blow.at.point()))
-  for index, lit in @blows { draw_number(pen, places[index], lit) }
+  numbered = @blows[..min(@blows.size, most_numbers)]
+  places = place_labels(camera, @at, numbered.map(lit => lit.blow.at.point()))
+  for index, lit in numbered { draw_number(pen, places[index], lit) }
 
   trace_path(pen, camera, corners(@cut).map(corner => corner.plus(@at)))
   pen.fill_style = verdigris(1.0)
