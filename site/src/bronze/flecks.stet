@@ -80,10 +80,12 @@ pub fn blows_that_move(home: Spot, blows: [Blow]) -> List<Int> {
 
 // The flecks that these blows have left within 6 mm of `point`, and where each lies.
 pub fn flecks_near(point: Point, homes: [Spot], blows: [Blow]) -> List<(FleckId, Point)> {
+  // No fleck is hammered nearly this far, so most needn't be followed. A visitor can strike one
+  // place over and over, and each of those blows moves a fleck by up to 0.0013.
+  too_far = 0.12 + 0.002 * F64(blows.count(blow => blow.is_visitors()))
   var near = List<(FleckId, Point)>()
   for id in 0..fleck_count {
-    // No fleck is hammered nearly this far, so most needn't be followed.
-    if homes[id].point().distance_to(point) > 0.12 { continue }
+    if homes[id].point().distance_to(point) > too_far { continue }
     place = hammered(homes[id], blows).point()
     if place.distance_to(point) < 0.02 { near.push((id, place)) }
   }

@@ -1,5 +1,7 @@
 import ./casting { cast }
 import ./smith { plan_blows }
+import ./strip { Strip }
+import ./visitor { good_place }
 
 fn blow_at(x: Int, y: Int) -> Blow {
   Blow { at: Spot { x, y }, force: 100, overtone: :mouth, easing: 1 }
@@ -55,4 +57,23 @@ test "the quick search finds the fleck that following all of them does" {
     nearest = sheet.flecks.min_by(fleck => fleck.point().distance_to(point))
     expect nearest_fleck(point, homes, blows).map(id => sheet.flecks[id]) == nearest
   }
+}
+
+// Of 700 gongs that were struck like this, this one's flecks went furthest.
+test "the quick search misses no fleck after a visitor strikes one place 60 times" {
+  set_time_limit(120s)
+  (homes, pairs) = (pour(), cast(287))
+  at = good_place(pairs[0])
+  var strip = Strip(pairs, 287)
+  for _ in 0..60 {
+    strip = strip.with_blow(strip.blows.size, at, :cheeks, pairs, 287) else panic("60 are allowed")
+  }
+
+  dented = homes
+    .filter(home => home.point().distance_to(at.point()) < 0.3)
+    .map(home => hammered(home, strip.blows))
+
+  furthest = dented.max_by(fleck => fleck.across.pow(2) + fleck.up.pow(2)) else panic("no flecks")
+  expect flecks_near(furthest.point(), homes, strip.blows).size
+    == dented.count(fleck => fleck.point().distance_to(furthest.point()) < 0.02)
 }
