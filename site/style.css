@@ -61,12 +61,15 @@ h2, h2 label {
 
 /* On a narrow screen the wings come apart, and everything goes in one column under the gong. */
 @media (max-width: 60rem) {
-  main { display: flex; flex-direction: column; gap: 1.25rem; height: auto; padding: 1rem 1rem 2rem }
+  main { display: flex; flex-direction: column; gap: 1.25rem; height: auto; padding: 0.5rem 1rem 2rem }
   .wing { display: contents }
   h1 { order: -4; font-size: 1.6rem; text-align: center }
-  .story { order: -2 }
-  .story p { min-height: 4.3em }
   .timeline { order: -1; padding: 0 }
+
+  /* The sound's button makes way for the strip and the visitor's hammer. */
+  .story { display: contents }
+  .story p { order: -2; min-height: 4.3em; margin-top: -0.5rem }
+  .story .primary { order: -2; margin-block: -0.75rem }
 
   /* The gong stays in sight while the controls scroll under it. */
   .stage {
@@ -88,11 +91,8 @@ h2, h2 label {
   .stage { position: fixed; left: 0; width: var(--stage-width); height: 100dvh; margin: 0 }
   #gong { height: calc(100% - 2.75rem) }  /* The zoom buttons go under it. */
   h1 { font-size: 1.2rem }
-
-  /* The sound's button makes way for the strip. */
-  .story { display: contents }
-  .story p { order: -2; min-height: 4lh; font-size: 0.9rem; line-height: 1.25 }
-  .story .primary { order: -2 }
+  .story p { min-height: 4lh; margin: 0; font-size: 0.9rem; line-height: 1.25 }
+  .story .primary { margin: 0 }
 
   /* If these wrapped as their words changed, the strip would jump during a drag. */
   .timeline .count, .timeline .verdict { width: 100% }

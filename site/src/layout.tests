@@ -1,5 +1,6 @@
 // Where the page's parts lie in windows of different shapes.
-import test_tabs { BoundingBox, BrowserTab, css, open_blank_tab }
+import test_tabs { BoundingBox, BrowserTab, css, open_blank_tab, wait }
+import ./looking { chalk_places, is_ringed, pixel_of }
 
 with test_tabs
 
@@ -100,4 +101,25 @@ test "a desktop has the gong between its panels, and an upright phone has it abo
   }
 
   expect stage.y + stage.height < strip.y and strip.width >= F64(width - 40)
+}
+
+test "on a phone, a tap in the ring lands one blow, in sight of its line and Take it back" {
+  set_time_limit(120s)
+  (width, height) = each((390, 740), (800, 390))
+  (tab, nose) = (open_window(width, height, true), chalk_places(7)[4])
+  parts = css("#gong, .strip, .outcome, .arm button")
+  unscrolled = tab.bounding_boxes(parts)
+  tab.tap("Strike it yourself")
+  wait(1s)
+  expect is_ringed(tab, nose)
+
+  (x, y) = pixel_of(tab, nose)
+  tab.finger_down(css("#gong"), x + 12.0, y - 12.0)
+  tab.finger_up()
+  expect tab.value("Blow") == "1" and tab.is_visible("Your blow slowed Nose by 0.500 Hz.")
+  expect tab.bounding_boxes(parts) == unscrolled and unscrolled.size == 5
+  for index, part in unscrolled {
+    expect is_in_window(part, width, height)
+    expect not unscrolled[..index].any(other => other.overlaps(part))
+  }
 }

@@ -48,3 +48,8 @@ input::-moz-range-thumb {
   .heading { justify-content: space-between; column-gap: 0 }
   .verdict { width: 100% }
 }
+
+/* Only a short count would fit beside the buttons here, and the strip would jump as it grew. */
+@media (max-width: 28rem) {
+  .count { width: 100% }
+}
