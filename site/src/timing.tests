@@ -5,12 +5,14 @@ import ./bronze/blow { Blow }
 import ./bronze/casting { cast }
 import ./bronze/flecks { pour }
 import ./bronze/overtone { Overtone }
+import ./bronze/point { Spot }
 import ./bronze/smith { plan_blows }
 import ./bronze/sieve { tally }
+import ./bronze/strip { Strip }
 import ./bronze/tremble { Vibration }
 import ./bronze/tuning { Phase }
 import ./bronze/voice { Cue }
-import ./looking { counts, glimpse, listed_beats, open_gong, slide }
+import ./looking { counts, glimpse, listed_beats, open_gong, slide, strike_middle }
 import ./picture/thumbnail { Thumbnails, side }
 import ./speaker { Speaker }
 
@@ -40,7 +42,7 @@ fn Model.ring(edit self, ms: Int) {
 
 // Plays the hammering backward from the last blow, where every pair of tones is in step.
 fn Model.go_to(edit self, blow: Int) {
-  (@struck, @leads) = (364, List.filled(7, 0))
+  (@struck, @leads) = (@blows.size, List.filled(7, 0))
   while @struck > blow {
     @struck -= 1
     @ring(-100)
@@ -51,7 +53,7 @@ fn Model.go_to(edit self, blow: Int) {
 fn Model.work(edit self, from_ms: Int, to_ms: Int) {
   for ms in from_ms + 1..=to_ms {
     @ring(1)
-    if ms % 100 == 0 and @struck < 364 { @struck += 1 }
+    if ms % 100 == 0 and @struck < @blows.size { @struck += 1 }
   }
 }
 
@@ -151,6 +153,33 @@ test "starting over keeps time from blow 1, and going back still restores each p
   }
 
   expect frozen_pictures(tab) == first_time
+}
+
+test "up to a visitor's blow the face keeps its old time, and from there it keeps the new plan's" {
+  set_time_limit(120s)
+  var (tab, model) = open_at(7, 30)
+  tab.click("Strike it yourself")
+  strike_middle(tab)
+
+  // The model doesn't know of that blow yet.
+  tab.type("Blow", "24")
+  tab.click("Hammer")
+  model.go_to(25)
+  for frame in 0..2 {
+    wait(250ms)
+    model.work(250 * frame, 250 * frame + 250)
+    expect_same(tab, model)
+  }
+
+  pairs = cast(7)
+  strip = Strip(pairs, 7).with_blow(30, Spot { x: 0, y: 0 }, :nose, pairs, 7)
+  model.blows = strip?.blows else panic("it's the first")
+  model.go_to(31)
+  for (from_ms, to_ms) in [(600, 750), (750, 1_000), (1_000, 1_250)] {
+    wait(250ms)
+    model.work(from_ms, to_ms)
+    expect_same(tab, model)
+  }
 }
 
 test "the beats go by the clock on a quicker screen, and a minute in a hidden tab is no time" {
