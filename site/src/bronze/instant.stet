@@ -2,7 +2,7 @@
 // whole picture.
 import ./blow { Blow }
 import ./overtone { Overtone }
-import ./tuning { Phase, beat, ms_per_blow, phase, whole_beat }
+import ./tuning { Phase, beat, exact_phase, ms_per_blow, phase, whole_beat }
 
 const cooling_ms = 6_000
 
@@ -88,22 +88,31 @@ pub fn rests_in_time(
   proof_only(gains(before, after, overtone, speed * ms))
 }
 
-// So it does in each millisecond of his work, even one in which a blow lands. A longer frame ends
-// where its milliseconds would, since `hammer` loses no time.
+// So it does in each millisecond of his work, even one in which a blow lands, unless that's a
+// visitor's. A longer frame ends where its milliseconds would, since `hammer` loses no time.
 pub fn works_in_time(edit now: Instant, blows: [Blow], overtone: Overtone) -> ProofOnly<Bool> {
   require now.struck <= blows.size, now.struck == blows.size or now.rung_ms < ms_per_blow
+  require now.rung_ms != 99 or now.struck == blows.size or not blows[now.struck].is_visitors()
   claim result
 
   (before, speed) = (now.phases(blows), beat(blows, now.struck, overtone))
+  prove if now.struck < blows.size and now.rung_ms == 99 {
+    exact_phase(blows, now.struck + 1, overtone, 0) == exact_phase(blows, now.struck, overtone, 100)
+  }
+
+  spec due = exact_phase(blows, now.struck, overtone, now.rung_ms + 1)
+  prove due == (before[Int(overtone)] + speed).floor_mod(whole_beat)
+
   now.hammer(1, blows.size)
+  prove exact_phase(blows, now.struck, overtone, now.rung_ms) == due
   after = now.phases(blows)
   proof_only(gains(before, after, overtone, speed))
 }
 
 // A blow has to look the same however long the smith rested before it. So here the phases do jump:
-// they lose what was rung, and gain the 100 ms that come before every blow.
+// they lose what was rung, and gain the 100 ms that come before each of his blows.
 pub fn drops_the_rest(edit now: Instant, blows: [Blow], overtone: Overtone) -> ProofOnly<Bool> {
-  require now.struck < blows.size
+  require now.struck < blows.size, not blows[now.struck].is_visitors()
   claim result
 
   (before, speed) = (now.phases(blows), beat(blows, now.struck, overtone))

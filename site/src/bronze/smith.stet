@@ -17,12 +17,17 @@ const fresh_easing = 25
 // In each round every overtone gets two blows, one on each side to keep the gong even.
 pub fn plan_blows(pairs: [Pair], seed: Int) -> List<Blow> {
   claim result.size == blow_count
+  claim every blow in result { not blow.is_visitors() }
 
   var rng = random.stream(seed, 100)
   courses = Overtone.all.map(overtone => plan_course(overtone, pairs[Int(overtone)], edit rng))
   var blows = List<Blow>()
   for round in 0..round_count {
+    invariant every blow in blows { not blow.is_visitors() }
+
     for course in courses {
+      invariant every blow in blows { not blow.is_visitors() }
+
       blows.push(course[round])
       blows.push(Blow { ..course[round], at: course[round].at.mirrored() })
     }
@@ -34,6 +39,8 @@ pub fn plan_blows(pairs: [Pair], seed: Int) -> List<Blow> {
 // One overtone's blows on the right side, which get lighter as it comes into tune. They mend half
 // of its sourness, and share that out by their force and their leverage.
 fn plan_course(overtone: Overtone, pair: Pair, edit rng: Rng) -> List<Blow> {
+  claim every blow in result { not blow.is_visitors() }
+
   sourness = F64(rng.between(700, 1_700))
   places = List.filled_by(round_count, _ => choose_place(pair, edit rng))
   forces = List.filled_by(round_count, round => 90 - 3 * round + rng.between(-8, 8))
@@ -58,6 +65,15 @@ pub fn plan_afresh(pairs: [Pair], seed: Int, struck: Size, beats: [Size; 7]) -> 
   var rng = random.stream(seed, 100 + struck)
   var left = beats, blows = List<Blow>()
   while most_overdue(beats, left) is some(overtone) {
+    invariant every other: Overtone {
+      beat(blows, 0, other) + left[Int(other)] == beats[Int(other)]
+    }
+
+    invariant every other: Overtone {
+      blows.count(blow => blow.overtone == other) + left[Int(other)].ceil_div(25)
+        == beats[Int(other)].ceil_div(25)
+    }
+
     sourness = left[Int(overtone)]
     place = choose_place(pairs[Int(overtone)], edit rng).0.spot()
 

@@ -4,7 +4,7 @@ import ./casting { Pair }
 import ./overtone { Overtone }
 import ./point { Spot }
 import ./smith { plan_afresh, plan_blows }
-import ./tuning { Phase, beat, phase }
+import ./tuning { Phase, beat, counts_back, exact_phase, phase }
 import ./visitor { beat_after, half_swing, worth_of }
 
 const most_visitors_blows = 60
@@ -12,6 +12,10 @@ const most_visitors_blows = 60
 pub type Strip { pub readonly blows: List<Blow> }
   claim @blows.size > 0
   claim @blows.count(blow => blow.is_visitors()) <= 60
+  // A sharp tone never goes below its true one.
+  claim every struck in 0..=@blows.size {
+    every overtone: Overtone { beat(@blows, struck, overtone) >= 0 }
+  }
 
 // The smith's own plan.
 pub fn Strip.new(pairs: [Pair], seed: Int) -> Strip { Strip { blows: plan_blows(pairs, seed) } }
@@ -26,6 +30,38 @@ pub fn Strip.with_blow(
   seed: Int,
 ) -> Strip? {
   require struck <= @blows.size
+  claim (result is none) == (@blows[..struck].count(blow => blow.is_visitors()) >= 60)
+
+  // Nothing before it changes.
+  claim if result is some(after) {
+    after.blows.size > struck and after.blows[..struck] == @blows[..struck]
+  }
+
+  claim if result is some(after) {
+    every number in 0..=struck {
+      every other: Overtone { rings_alike(@blows, after.blows, number, other) }
+    }
+  }
+
+  // It lands where it was aimed, at half a swing, and the rest are the smith's.
+  claim if result is some(after) {
+    after.blows[struck] is Blow { force: 50, hand: :visitor(_), .. }
+      and after.blows[struck].at == at
+      and after.blows[struck].overtone == overtone
+      and after.blows[struck + 1..].all(blow => not blow.is_visitors())
+  }
+
+  // It changes its own overtone's beat, and no other.
+  claim if result is some(after) {
+    every other: Overtone {
+      beat(after.blows, struck + 1, other)
+        == if other == overtone {
+          beat_after(beat(@blows, struck, other), worth_of(pairs[Int(other)], at))
+        } else {
+          beat(@blows, struck, other)
+        }
+    }
+  }
 
   earlier = @blows[..struck]
   if earlier.count(blow => blow.is_visitors()) >= most_visitors_blows { return none }
@@ -41,5 +77,41 @@ pub fn Strip.with_blow(
   beats[Int(overtone)] = beat_after(was, worth_of(pairs[Int(overtone)], at))
   easing = was - beats[Int(overtone)]
   blow = Blow { at, force: half_swing, overtone, easing, hand: :visitor(phases) }
-  Strip { blows: earlier + [blow] + plan_afresh(pairs, seed, struck + 1, beats) }
+  plan = plan_afresh(pairs, seed, struck + 1, beats)
+  spec planned = plan
+  blows = earlier + [blow] + plan
+
+  // The new blows count back to just the beats and phases that were showing, and so to all before.
+  prove blows[struck + 1..] == planned and blows[..struck] == earlier and blows[struck] == blow
+  prove every other: Overtone { beat(blows, struck + 1, other) == beats[Int(other)] }
+  prove every other: Overtone { rings_alike(@blows, blows, struck, other) } by {
+    counts_back(blows, struck, other)
+  }
+
+  prove every number in 0..=struck {
+    every other: Overtone { rings_alike(@blows, blows, number, other) }
+  } by {
+    rang_alike(@blows, blows, struck, number, other)
+  }
+
+  Strip { blows }
+}
+
+// Whether an overtone has the same beat and phase after that many of either list's blows.
+spec fn rings_alike(these: [Blow], those: [Blow], struck: Int, overtone: Overtone) -> Bool {
+  0 <= struck <= min(these.size, those.size)
+    and beat(these, struck, overtone) == beat(those, struck, overtone)
+    and exact_phase(these, struck, overtone, 0) == exact_phase(those, struck, overtone, 0)
+}
+
+proof fn rang_alike(these: [Blow], those: [Blow], struck: Size, earlier: Size, overtone: Overtone) {
+  require rings_alike(these, those, struck, overtone)
+  require earlier <= struck, these[..struck] == those[..struck]
+  claim rings_alike(these, those, earlier, overtone)
+
+  if earlier < struck {
+    rang_alike(these, those, struck, earlier + 1, overtone)
+    counts_back(these, earlier, overtone)
+    counts_back(those, earlier, overtone)
+  }
 }

@@ -46,9 +46,18 @@ pub fn tones(blows: [Blow], struck: Size, overtone: Overtone) -> (Int, Int) {
 // How far through its beat an overtone is, when it has rung for `rung_ms` since the latest blow.
 pub fn phase(blows: [Blow], struck: Size, overtone: Overtone, rung_ms: Size) -> Phase {
   require struck <= blows.size
+  claim result == exact_phase(blows, struck, overtone, rung_ms)
 
   gained = beat(blows, struck, overtone) * rung_ms
   (gained - beating_left(blows, struck, overtone)).floor_mod(whole_beat)
+}
+
+// This is `phase` in a proof's numbers, which can't overflow.
+pub spec fn exact_phase(blows: [Blow], struck: Int, overtone: Overtone, rung_ms: Int) -> Int {
+  if not 0 <= struck <= blows.size { return 0 }
+  (beat(blows, struck, overtone) * rung_ms - beating_from(blows, struck, overtone)).floor_mod(
+    whole_beat
+  )
 }
 
 // How much phase the sharp tone has yet to gain, if the smith works on without a rest. Counting
@@ -114,4 +123,17 @@ pub proof fn never_jumps_between_blows(blows: [Blow], struck: Size, overtone: Ov
 pub proof fn is_still_after_the_last_blow(blows: [Blow], overtone: Overtone, rung_ms: Size) {
   claim beat(blows, blows.size, overtone) == 0
   claim phase(blows, blows.size, overtone, rung_ms) == 0
+}
+
+// How an overtone rings before a blow depends only on that blow, and on how it rings after it.
+pub proof fn counts_back(blows: [Blow], struck: Size, overtone: Overtone) {
+  require struck < blows.size
+
+  spec speed = beat(blows, struck, overtone)
+  claim speed == beat(blows, struck + 1, overtone) + easing_of(blows[struck], overtone)
+  claim exact_phase(blows, struck, overtone, 0) == match blows[struck].hand {
+    :smith =>
+      (exact_phase(blows, struck + 1, overtone, 0) - speed * ms_per_blow).floor_mod(whole_beat)
+    :visitor(phases_before) => phases_before[Int(overtone)]
+  }
 }

@@ -151,7 +151,9 @@ fn Spotlight.draw(self, pen: CanvasRenderingContext2D, camera: Camera) {
 
   claim before draw_number(_, place, lit) {
     any place_labels returned places {
-      any index in 0..@blows.size { lit == @blows[index] and identical(place, places[index]) }
+      any index in 0..first_forty.size {
+        lit == first_forty[index] and identical(place, places[index])
+      }
     }
   }
 
