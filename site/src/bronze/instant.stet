@@ -96,9 +96,6 @@ pub fn works_in_time(edit now: Instant, blows: [Blow], overtone: Overtone) -> Pr
   claim result
 
   (before, speed) = (now.phases(blows), beat(blows, now.struck, overtone))
-  prove if now.struck < blows.size and now.rung_ms == 99 {
-    exact_phase(blows, now.struck + 1, overtone, 0) == exact_phase(blows, now.struck, overtone, 100)
-  }
 
   spec due = exact_phase(blows, now.struck, overtone, now.rung_ms + 1)
   prove due == (before[Int(overtone)] + speed).floor_mod(whole_beat)

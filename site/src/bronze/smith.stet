@@ -23,8 +23,6 @@ pub fn plan_blows(pairs: [Pair], seed: Int) -> List<Blow> {
   courses = Overtone.all.map(overtone => plan_course(overtone, pairs[Int(overtone)], edit rng))
   var blows = List<Blow>()
   for round in 0..round_count {
-    invariant every blow in blows { not blow.is_visitors() }
-
     for course in courses {
       invariant every blow in blows { not blow.is_visitors() }
 

@@ -83,7 +83,6 @@ pub fn Strip.with_blow(
 
   // The new blows count back to just the beats and phases that were showing, and so to all before.
   prove blows[struck + 1..] == planned and blows[..struck] == earlier and blows[struck] == blow
-  prove every other: Overtone { beat(blows, struck + 1, other) == beats[Int(other)] }
   prove every other: Overtone { rings_alike(@blows, blows, struck, other) } by {
     counts_back(blows, struck, other)
   }
@@ -111,6 +110,8 @@ proof fn rang_alike(these: [Blow], those: [Blow], struck: Size, earlier: Size, o
 
   if earlier < struck {
     rang_alike(these, those, struck, earlier + 1, overtone)
+
+    // Both lists count back over the same blow.
     counts_back(these, earlier, overtone)
     counts_back(those, earlier, overtone)
   }
