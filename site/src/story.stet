@@ -65,8 +65,8 @@ table words(chapter: Chapter) -> Str {
   :slowing        => "Each blow brings two clashing tones a little closer. The beating slows, and so does the struggle."
   :almost_still   => "Only light taps now. It can hardly move."
   :still          => "The last blow has landed, and nothing is left to beat. It's looking straight at you."
-  :struck         => "Your blow has landed. Some tones still clash, and the face moves as fast as they beat."
-  :lull           => "It's in tune, and holds still for now. The next blow is yours."
+  :struck         => "Your blow has landed. Some tones clash, and the face moves as fast as they beat."
+  :lull           => "It's in tune, and holds still for now. The next blow on the strip is yours."
   :mending        => "Each of the smith's blows brings two clashing tones a little closer, and slows the struggle."
   :tuned_yourself => "You tuned it yourself. It's looking straight at you."
 }

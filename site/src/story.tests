@@ -162,7 +162,7 @@ test "the captions stay true on a strip where the finished face has been woken" 
   // Cheeks goes from 0.225 to 0.2 Hz at blow 377.
   for (blow, said) in [
     (0, "crawls and chews"), (272, "Each of the smith's"), (273, "hardly move"),
-    (364, "holds still for now"), (365, "Some tones still clash"), (366, "Each of the smith's"),
+    (364, "holds still for now"), (365, "Some tones clash"), (366, "Each of the smith's"),
     (376, "Each of the smith's"), (377, "hardly move"), (385, "The last blow has landed"),
   ] {
     tab.type("Blow", "{blow}")
