@@ -254,3 +254,25 @@ test "the ring keeps its size and its place in a zoom, and draws in no blow from
   wait_for_a_frame()
   expect not is_ringed(tab, nose)
 }
+
+test "a click lands under the pointer, and Enter in the middle of a zoomed view" {
+  set_time_limit(120s)
+  (tab, aim) = (open_gong(), Point { x: 0.5, y: -0.3 })
+  tab.click("Freeze")
+  if each(false, true) {
+    click_at(tab, aim)
+    wait(2s)
+    tab.click("Strike it yourself")
+    strike_middle(tab)
+    tab.click("Let it go")
+  } else {
+    tab.click("Strike it yourself")
+    click_at(tab, aim)
+  }
+
+  wait(2s)
+  for step in 0..4 {
+    expect color_of(tab, aim.plus(Point.polar(0.022, 1.57 * F64(step)))).r > 190
+    expect color_of(tab, aim.plus(Point.polar(0.05, 1.57 * F64(step)))).r < 160
+  }
+}
