@@ -1,6 +1,6 @@
 # The Face in the Gong
 
-A gong of 100,000 paper flecks rings out of tune. Sieve out the flecks that tremble most, and the rest make a mask, which writhes as fast as the gong's tones beat. The smith's 364 blows slow it, until on the last it stops and stares.
+A gong of 100,000 paper flecks rings out of tune. Sieve out the flecks that tremble most, and the rest make a mask, which writhes as fast as the gong's tones beat. The smith's 364 blows slow it, until on the last it stops and stares. You can strike it too.
 
 It's a web page written in Stet. Stet's pages are experimental, and this one has been tried only in Chromium.
 
@@ -41,11 +41,21 @@ The gong has seven overtones, and each is two tones a hair apart. A tone's shape
 
 The seed places the flaws, and it isn't impartial: it puts seams, bubbles and two grains of slag about where a face would need them. But no face is ever drawn. Flaws only shape the tones, and the sieve sees only trembles. The pupils are places that all seven overtones leave still when their tones are in step.
 
-The model is simple. The ringing never dies away. A blow spreads the flecks in its dent and flattens one sharp tone, and changes no tone's shape. The sourness and the phases are counted back from the last blow, so the smith always finishes exactly in tune and in step.
+The model is simple. The ringing never dies away. A blow spreads the flecks in its dent and flattens one sharp tone, and changes no tone's shape. The sourness and the phases are counted back from the last blow, so the smith always finishes exactly in tune and in step. A blow of yours keeps the phases that came before it, and the earlier blows count back from those.
 
 ## Its rules
 
 No proof covers the views, or the glue that hands the page's state to the proved functions. Page tests check those.
+
+**Your blow changes nothing before it.**
+- Proved: the earlier blows stay as they were, so their flecks do, and each keeps every overtone's beat and phase.
+- Only tested: that their pictures are then the same, and that taking a blow back restores the strip and its pictures.
+
+**However you strike, the last blow leaves the gong in tune and staring.**
+- Proved: your blow changes its own overtone's beat and no other, by what its place is worth, stopping at in tune and at 3 Hz. The blows after it are the smith's. His fresh plan has a blow for each 0.025 Hz of each beat, each slows its beat, and together they mend just what's left. After the last blow every beat and phase is zero, as when he works alone, and the sieve's count depends on no other effect of the blows.
+- Proved: a strip never has over 60 of your blows, and one is refused just when 60 come before it.
+- Only tested: what a place is worth, against the rule in plain hertz, which overtone is struck and where, that his plan is evenly spread and repeats, the line, the captions and the strip's bars.
+- Only tested: the chalk ring. `stet test` tries its share on five gongs, and slow/every_gong.stet on all 9,999.
 
 **No fleck is gained or lost.**
 - Proved: there are 100,000 flecks at every blow, each with the home that it was poured at. In every frame, the counts of kept and sieved flecks add up to 100,000.
@@ -62,11 +72,11 @@ No proof covers the views, or the glue that hands the page's state to the proved
 - Only tested: the trembles themselves, against playing all fourteen tones as sine waves, that a wider swing never gets a calmer grade, that a fleck is lit or dark by its own tremble, that a damped overtone has no say, and that the mask is mirrored.
 - Only tested: pupils, eye holes and a mouth. `stet test` tries 24 seeds, and slow/every_gong.stet tries all 9,999, leaving out the corners of the mouth.
 
-**It moves exactly as fast as the tones beat.** The face may jump when Hammer is pressed, since a struck gong rings afresh.
-- Proved: over any rest, and in each millisecond of the smith's work, each overtone's phase moves by just what its sharp tone gains on its true one. While he works, no time is lost and no phase jumps as a blow lands.
-- Proved: pressing Hammer lands the next blow at once, and there the phases do jump. They lose just what was rung since the last blow, and gain the usual 100 ms. If a rest carried over, that blow would look different each time, and the last wouldn't leave the tones in step. After the last blow, Hammer starts over at blow 1. Wherever it's pressed, it leaves the gong cold.
-- Proved: each blow slows one beat and quickens none. Some beat is left until the last blow, and after it every phase stays at zero.
-- Only tested: that the page follows those phases. Its listed tones and its exact count of kept flecks are compared with a plain model of all seven overtones, through resting, hammering, starting over, a freeze, a hidden tab and a new pour. Each thumbnail is compared at one pixel. That the smith is never over 100 ms from his last blow while he works, which the first proof starts from, is checked throughout the page tests, as is that the gong never glows meanwhile.
+**It moves exactly as fast as the tones beat.** The face may jump when Hammer is pressed, since a struck gong rings afresh, and at a blow of yours, even when it's replayed.
+- Proved: over any rest, and in each millisecond of the smith's work, each overtone's phase moves by just what its sharp tone gains on its true one. While he works, no time is lost and no phase jumps as a blow of his lands. That leaves out the millisecond in which one of yours does.
+- Proved: pressing Hammer lands the next blow at once, and there the phases do jump. If the blow is his, they lose just what was rung since the last blow, and gain the usual 100 ms. If a rest carried over, that blow would look different each time, and the last wouldn't leave the tones in step. After the last blow, Hammer starts over at blow 1. Wherever it's pressed, it leaves the gong cold.
+- Proved: each of his blows slows one beat and quickens none. When he works alone, some beat is left until the last blow, and after it every phase stays at zero.
+- Only tested: that the page follows those phases. Its listed tones and its exact count of kept flecks are compared with a plain model of all seven overtones, through resting, hammering, starting over, a freeze, a hidden tab, a new pour and a replay of a blow of yours. Each thumbnail is compared at one pixel. That the smith is never over 100 ms from his last blow while he works, which the first proof starts from, is checked throughout the page tests, as is that the gong never glows meanwhile.
 - The claims about phases assume that their arithmetic doesn't overflow. Time is counted from frame to frame, so a press counts from the frame before it. A slow frame counts in full, and time stops while the tab is hidden.
 
 **The sound is the tones that move the face.** Silence it, Freeze and hiding the tab each quiet it.
@@ -76,7 +86,7 @@ No proof covers the views, or the glue that hands the page's state to the proved
 
 **A fleck lights up every blow that moves it.**
 - Proved: its list has each blow that changes its place, and no other, and says rightly which have landed. A blow moves nothing that was poured outside its dent.
-- Proved: drawing the list draws a dent and a number for each of its blows, and no other dent. Each number goes in the place that was found for its own dent. The proof stops at the calls of `draw_dent` and `draw_number`.
+- Proved: drawing the list draws a dent for each of its blows, and no other, and a number for each of the first 40. Each number goes in the place that was found for its own dent. The proof stops at the calls of `draw_dent` and `draw_number`.
 - Proved: its trail starts where it was poured, and has each place where a blow has left it so far. That whole trail is drawn, and no other. The proof stops at the call of `draw_trail`.
 - Only tested: that a blow moves the flecks inside its dent, and how far. The proofs would hold if it moved none.
 - Only tested: that a click picks the paper that shows under the pointer, or in a gap a fleck beside it, that its trail is in order and has no other stops, the list in the panel and on the strip, and each ring, ray, stop and number's lozenge of one fleck, which are read off the canvas.
@@ -91,12 +101,15 @@ No proof covers the views, or the glue that hands the page's state to the proved
 **You can watch the face while you drag.** In a window from 640 to 960 pixels wide and 340 to 450 high, as on a phone held sideways, the gong is at least 270 pixels across. It, the gold button, Hammer and the strip show whole without scrolling, and the other controls scroll down beside it.
 - Only tested: that layout, at twelve sizes, with a mouse and with a touch screen, in the fonts of the machine that runs the tests.
 
+**You can strike on a phone.** At 390 by 740 and at 800 by 390, the gong, the strip, its line and your two buttons show without scrolling. "Hear it ring" comes below them.
+- Only tested: those two sizes, with a touch screen, in the same fonts.
+
 **A slider's focus ring shows whole,** wherever its handle is.
 - Only tested: test/focus_ring.sh takes pictures of the strip and the sieve, at both ends and between, in five windows.
 
 ## The code
 
-- site/src/bronze/ has the model and its claims, with no vars or views. Start with tuning.stet and tremble.stet.
+- site/src/bronze/ has the model and its claims, with no vars or views. Start with tuning.stet and tremble.stet, and strip.stet for your blows.
 - site/src/picture/ turns that into pixels. easel.stet, and what it calls, runs as Wasm.
 - site/src/ has the page. forge.stet holds its state, and each panel has a file and page tests. timing.tests has the plain model of the beats.
 
