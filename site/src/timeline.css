@@ -21,6 +21,7 @@
 input { position: absolute; inset: 0; width: 100%; height: 100%; margin: 0; padding: 0 }
 input { appearance: none; background: none; cursor: ew-resize; touch-action: pan-y }
 input { overflow: visible }  /* The look would clip the thumb's focus ring. */
+input { scroll-margin: 0.5rem }  /* So would the window's edge, when the focus scrolls to it. */
 input::-webkit-slider-runnable-track { height: 100%; background: none; border: 0 }
 input::-moz-range-track { background: none; border: 0 }
 input::-moz-range-progress { background: none }
