@@ -209,7 +209,7 @@ fn draw_number(pen: CanvasRenderingContext2D, place: Pixel, lit: LitBlow) {
   pen.fill_style = if lit.has_landed { night(1.0) } else { verdigris(1.0) }
   pen.font = "600 11px system-ui, sans-serif"
   pen.text_align = :center
-  pen.fill_text("{lit.number}", place.0, place.1 + 4.0)
+  pen.fill_text("{lit.number}", place.0, place.1 + 4.0, max_width: 26)
 }
 
 fn verdigris(opacity: F64) -> Text { "rgb(111 227 200 / {opacity})" }
