@@ -19,7 +19,18 @@ The gold button leads you through, and then pours another gong with the sieve op
 - **Choose an overtone** to see its layer alone, or the rest of the face without it.
 - **Click the gong** to zoom to one fleck and light up its blows. A move of under 0.05 mm reads "less than 0.1 mm". Escape lets the fleck go. The wheel, a pinch, `+` and `-` zoom, a drag or the arrows pan, and Enter picks the fleck in the middle.
 - **Hear it ring** plays the same tones that move the face.
-- **Gong number** pours any of 9,999 gongs. The number goes in the address, so a face can be shared. Pour and Any keep the sieve, for browsing faces.
+- **Gong number** pours any of 9,999 gongs. Pour and Any keep the sieve, for browsing faces.
+
+## The address
+
+The address keeps your place, so a face can be shared or reloaded. It holds the gong's number, the blow that's showing and the sieve, as in `?gong=7&blow=100&sieve=67`. A blow or a sieve of 0 is left out.
+
+- **It follows** every change to them within a second, even while the smith works or the sieve moves. One that's just been opened stays as it is until something changes or you pour. Then any unknown parts go.
+- **Opening it** goes straight to that blow with the sieve set, as if you had dragged the strip there. So the gong is cold from blow 1 on, and the latest blows flash for a moment. The smith is resting, time isn't frozen and the sound is off. The zoom, a picked fleck and a chosen overtone aren't kept.
+- **Each part is judged alone,** in any order. A bad gong number gives gong 7. A blow that isn't a whole number from 0 to 364 counts as 0, and so does a sieve that isn't one from 0 to 100. Leading zeros are fine, unknown parts are ignored, and of a part that's repeated the first counts.
+- **Your own blows aren't in it.** After you've struck, it still gives the number of the blow that's showing. That opens the smith's own blow of that number, or blow 0 if it's over 364.
+
+Three rules always hold. An old link, with only a gong's number, opens as it always did. No address breaks the page. And using the page adds nothing to the browser's history, so one press of Back leaves it.
 
 ## Striking it yourself
 
