@@ -1,6 +1,7 @@
 // The state of the gong on the page, and what follows from it.
 import browser
 import router
+import ./address
 import ./bronze/casting { cast }
 import ./bronze/instant { Instant, poured }
 import ./bronze/overtone { Overtone }
@@ -8,15 +9,13 @@ import ./bronze/point { Spot }
 import ./bronze/strip { Strip }
 import ./bronze/tremble { Mix }
 import ./bronze/tuning { beat, ms_per_blow, sourest }
+import ./place { Seed, last_seed }
 
 // The gong rings on while the smith rests, unless time itself is frozen.
 pub type Pace = ringing | hammering | frozen
 
-pub const last_seed = 9_999
-pub type Seed = Int where 1 <= it <= last_seed
-
-pub var seed: Seed = seed_in_address() else 7
-pub var now = poured
+pub var seed: Seed = address.read().seed
+pub var now = Instant { struck: address.read().blow }
 pub var pace = Pace.ringing
 pub var mix = Mix.all
 var is_hidden = false
@@ -54,8 +53,6 @@ tested claim if @pace == :hammering { @now.rung_ms < ms_per_blow and @now.struck
 
 // The gong never glows while he works.
 tested claim if @pace == :hammering { @heat == 0.0 }
-
-fn seed_in_address() -> Seed? { Seed.of(try router.query("gong")?.to_int()) }
 
 pub fn pour(new_seed: Seed) {
   @seed = new_seed

@@ -1,6 +1,7 @@
 // Choosing which gong to pour.
 import icons { Icon }
-import ./forge { Seed, last_seed }
+import ./forge
+import ./place { Seed, last_seed }
 
 pub view Foundry() {
   var wanted: Seed? = forge.seed

@@ -1,11 +1,12 @@
 // The sieve's slider, and its count of the flecks.
+import ./address
 import ./bronze/flecks { fleck_count }
 import ./bronze/sieve { Sieve, Tally }
 
 // The mask is at its best about here.
 const revealing: Sieve = 67
 
-pub var setting: Sieve = 0
+pub var setting: Sieve = address.read().sieve
 var counted = Tally { kept: fleck_count, sieved: 0 }
 
 pub fn report(count: Tally) { @counted = count }

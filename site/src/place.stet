@@ -1,0 +1,28 @@
+// The visitor's place, and how it's read from an address.
+import ./bronze/sieve { Sieve }
+import ./bronze/smith { blow_count }
+
+pub const last_seed = 9_999
+pub type Seed = Int where 1 <= it <= last_seed
+
+pub data Place { seed: Seed, blow: Size, sieve: Sieve }
+
+// Each part is judged alone, and is none if the address lacks it.
+pub fn Place.read(gong: Str?, blow: Str?, sieve: Str?) -> Place {
+  Place {
+    seed: number_in(gong, 1, last_seed) else 7,
+    blow: number_in(blow, 0, blow_count) else 0,
+    sieve: number_in(sieve, 0, 100) else 0,
+  }
+}
+
+fn number_in(part: Str?, least: Int, most: Int) -> Int? {
+  number = try part?.to_int()
+  if least <= number <= most { number } else { none }
+}
+
+expect Place.read("44", "0200", "055") == Place { seed: 44, blow: 200, sieve: 55 }
+expect Place.read("9999", "364", "100") == Place { seed: 9_999, blow: 364, sieve: 100 }
+expect Place.read("10000", "365", "101") == Place { seed: 7, blow: 0, sieve: 0 }
+expect Place.read("1", "{"0".repeat(40)}1", "1") == Place { seed: 1, blow: 1, sieve: 1 }
+expect Place.read(none, "5", "67.0") == Place { seed: 7, blow: 5, sieve: 0 }
