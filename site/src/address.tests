@@ -1,12 +1,17 @@
 import test_tabs { BrowserTab, css, open_blank_tab, role, wait }
 import ./bronze/point { Point }
-import ./looking { color_of, counts, glimpse, open_gong, wait_for_a_frame }
+import ./looking { color_of, counts, glimpse, open_gong, open_to_strike, strike_middle }
 
 with test_tabs
 
 fn expect_at(tab: BrowserTab, seed: Int, blow: Int, sieve: Int) {
   expect tab.value("Gong number") == "{seed}" and tab.value("Sieve") == "{sieve}"
   expect tab.texts(css(".count")) == ["Blow {blow} of 364"] and tab.value("Blow") == "{blow}"
+}
+
+fn expect_address_soon(tab: BrowserTab, query: Str) {
+  wait(1s)
+  expect tab.address() == "/?{query}"
 }
 
 // Only the pour's glow lights this place, which is just off the rim.
@@ -21,12 +26,17 @@ fn open_first_picture(link: Str) -> BrowserTab {
   tab
 }
 
-test "the first picture at the last blow is the still face" {
+test "the first picture at the last blow is the still face, and the next gong has only its number" {
+  set_time_limit(120s)
   tab = open_first_picture("/?gong=311&blow=364&sieve=67")
   expect_at(tab, 311, 364, 67)
   expect not is_glowing(tab) and counts(tab)[0] == 67_790
   expect tab.texts(role(:status))
     == ["The last blow has landed, and nothing is left to beat. It's looking straight at you."]
+
+  tab.click("Pour another gong")
+  expect tab.value("Gong number") != "311"
+  expect_address_soon(tab, "gong={tab.value("Gong number")}")
 }
 
 test "an address opens just what dragging there shows, and rings on in the same way" {
@@ -52,6 +62,8 @@ test "the parts come in any order, with leading zeros and among unknown ones" {
   tab = open_gong("/?sieve=055&from=mail&blow=0200&gong=44")
   expect_at(tab, 44, 200, 55)
   expect tab.has_text(css(".layer", showing: "Mouth"), "440.000 and 440.316 Hz")
+  tab.click("Next blow")
+  expect_address_soon(tab, "gong=44&blow=201&sieve=55")
 }
 
 test "a bad part doesn't spoil the others" {
@@ -71,6 +83,8 @@ test "an old link opens a glowing disc with the sieve open, and stays as it is" 
   wait(1s)
   expect_at(tab, seed, 0, 0)
   expect is_glowing(tab) and counts(tab)[0] == 100_000 and tab.address() == link
+  tab.click("Pour")
+  expect tab.address() == "/?gong={seed}"
 }
 
 test "a mangled address opens a page that works" {
@@ -88,8 +102,106 @@ test "a mangled address opens a page that works" {
     tab.visit("/?{query}")
     expect_at(tab, seed, blow, sieve)
     tab.click("Next blow")
-    wait_for_a_frame()
-    expect_at(tab, seed, blow + 1, sieve)
+    expect_address_soon(
+      tab,
+      "gong={seed}&blow={blow + 1}{if sieve > 0 { "&sieve={sieve}" } else { "" }}",
+    )
     expect (counts(tab)[0] == 100_000) == (sieve == 0)
   }
+}
+
+test "a reload comes back to the blow and the sieve, with the smith resting and nothing else kept" {
+  set_time_limit(120s)
+  tab = open_gong("/?gong=7")
+  tab.type("Sieve", "67")
+  tab.type("Blow", "100")
+  for control in [css(".layer", showing: "Eyes"), "Pick one for me", "Hear it ring", "Freeze"] {
+    tab.click(control)
+  }
+
+  expect_address_soon(tab, "gong=7&blow=100&sieve=67")
+  tab.reload()
+  expect_at(tab, 7, 100, 67)
+  expect tab.has_text(css(".layer", showing: "Nose"), "1100.000 and 1100.900 Hz")
+  expect tab.is_visible("The smith's blow slowed Cheeks by 0.031 Hz.") and not is_glowing(tab)
+  expect tab.is_visible("Hear it ring") and tab.is_visible("One fleck")
+  expect tab.is_disabled("Zoom out") and tab.has_text(role(:status), "The beating slows")
+  first = counts(tab)
+  wait(2s)
+  expect_at(tab, 7, 100, 67)
+  expect counts(tab) != first
+}
+
+test "the address follows the smith, a pour and the sieve, and one press of Back leaves the page" {
+  set_time_limit(120s)
+  tab = open_gong("/?gong=3")
+  tab.visit("/?gong=7&blow=350&sieve=67")
+  tab.set_frame_rate(20)
+  wait(250ms)
+  tab.click("Hammer")
+  wait(1_250ms)
+  expect_at(tab, 7, 363, 67)
+  wait(50ms)
+  expect_at(tab, 7, 364, 67)
+  expect counts(tab)[0] == 71_534
+  tab.set_frame_rate(1)
+  expect_address_soon(tab, "gong=7&blow=364&sieve=67")
+  tab.type("Gong number", "42")
+  tab.click("Pour")
+  expect_address_soon(tab, "gong=42&sieve=67")
+  tab.type("Sieve", "0")
+  expect_address_soon(tab, "gong=42")
+  tab.back()
+  expect tab.address() == "/?gong=3"
+}
+
+test "the address follows the sieve as it slides by itself, and blow 0 comes back glowing" {
+  set_time_limit(120s)
+  tab = open_gong("/?gong=7")
+  tab.click("Sieve out the trembling")
+  wait(5s)
+  expect tab.address() == "/?gong=7&sieve=67"
+  tab.reload()
+  expect_at(tab, 7, 0, 67)
+  expect is_glowing(tab)
+}
+
+test "the address keeps up with an arrow key, and leaves the focus and the scroll alone" {
+  set_time_limit(120s)
+  tab = open_gong("/?gong=7")
+  tab.resize(390, 400)
+  tab.focus("Blow")
+  scrolled = tab.bounding_box("Blow")
+  for blow in 1..=8 {
+    tab.press("right")
+    wait(250ms)
+    expect any recent in max(blow - 3, 1)..=blow { tab.address() == "/?gong=7&blow={recent}" }
+  }
+
+  expect_address_soon(tab, "gong=7&blow=8")
+  expect tab.is_focused("Blow") and tab.bounding_box("Blow") == scrolled
+}
+
+test "a change that's undone at once, or made just before the tab is hidden, is followed too" {
+  tab = open_gong("/?gong=7")
+  tab.click("Next blow")
+  tab.click("Previous blow")
+  tab.hide()
+  expect_address_soon(tab, "gong=7")
+}
+
+test "after a visitor's blow the address has the number that's showing, but not the blow itself" {
+  set_time_limit(120s)
+  (from, reopened) = each((99, 100), (364, 0))
+  tab = open_to_strike(7)
+  tab.type("Blow", "{from}")
+  strike_middle(tab)
+  expect_address_soon(tab, "gong=7&blow={from + 1}")
+  tab.click("Take it back")
+  expect_address_soon(tab, "gong=7&blow={from}")
+  strike_middle(tab)
+  wait(1s)
+  tab.reload()
+  expect_at(tab, 7, reopened, 0)
+  expect tab.is_disabled("Take it back")
 }

@@ -1,6 +1,5 @@
 // The state of the gong on the page, and what follows from it.
 import browser
-import router
 import ./address
 import ./bronze/casting { cast }
 import ./bronze/instant { Instant, poured }
@@ -62,7 +61,7 @@ pub fn pour(new_seed: Seed) {
   @jumps += 1
   @pace = :ringing
   @mix = :all
-  router.replace("?gong={new_seed}")
+  address.write()
 }
 
 pub fn pour_another() { pour((@seed + Random.below(last_seed - 1)) % last_seed + 1) }

@@ -25,7 +25,7 @@ pub view Foundry() {
       if @wanted is none {
         "Gongs are numbered from 1 to {last_seed}."
       } else {
-        "Every number hides a different face."
+        "Every number hides a different face. The address keeps your place."
       }
     </p>
   </section>

@@ -15,7 +15,7 @@ test "another number pours another face, and its address brings that face back" 
   first = face_on(tab)
   tab.type("Gong number", "42")
   tab.click("Pour")
-  expect tab.address() == "/?gong=42" and tab.value("Blow") == "0"
+  expect tab.address() == "/?gong=42&sieve=65" and tab.value("Blow") == "0"
   second = face_on(tab)
   expect second != first
   tab.reload()
@@ -25,6 +25,7 @@ test "another number pours another face, and its address brings that face back" 
 test "a number that isn't a gong's is refused, in the address and in the field" {
   tab = open_gong("/?gong=10000")
   expect tab.value("Gong number") == "7"
+  expect tab.is_visible("Every number hides a different face. The address keeps your place.")
   for typed in ["", "0", "10000", "brass"] {
     tab.type("Gong number", typed)
     expect tab.is_disabled("Pour") and tab.is_visible("Gongs are numbered from 1 to 9999.")

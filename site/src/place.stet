@@ -1,4 +1,4 @@
-// The visitor's place, and how it's read from an address.
+// The visitor's place, and how an address spells it.
 import ./bronze/sieve { Sieve }
 import ./bronze/smith { blow_count }
 
@@ -13,6 +13,15 @@ pub fn Place.read(gong: Str?, blow: Str?, sieve: Str?) -> Place {
     seed: number_in(gong, 1, last_seed) else 7,
     blow: number_in(blow, 0, blow_count) else 0,
     sieve: number_in(sieve, 0, 100) else 0,
+  }
+}
+
+pub fn Place.link(self) -> Href {
+  match (@blow, @sieve) {
+    (0, 0) => "?gong={@seed}"
+    (_, 0) => "?gong={@seed}&blow={@blow}"
+    (0, _) => "?gong={@seed}&sieve={@sieve}"
+    else => "?gong={@seed}&blow={@blow}&sieve={@sieve}"
   }
 }
 

@@ -97,8 +97,8 @@ fn take_next_step() {
     :tune => forge.hammer()
     :rest => forge.rest()
     :pour => {
-      forge.pour_another()
       sifting.open()
+      forge.pour_another()
     }
   }
 }

@@ -55,7 +55,7 @@ test "every way to pour leaves the page as a new visit would, but Pour and Any k
   tab.click(button)
   poured = frozen_page(tab)
 
-  tab.reload()
+  tab.visit("/?gong={tab.value("Gong number")}")
   tab.type("Sieve", sieve)
   expect poured == frozen_page(tab)
 }
