@@ -1,3 +1,4 @@
+import router
 import site
 import ./about { About }
 import ./foundry { Foundry }
@@ -12,6 +13,10 @@ import ./timeline { Timeline }
 const config = site.Config { base: "./", wasm: ["site/src/picture/easel"] }
 
 with Speaker = BrowserSpeaker {}
+
+// Using the page adds nothing to the browser's history.
+claim never uses Nav except [router.replace]
+claim never uses router.step
 
 view Page() {
   <main class="dark" on.keydown.escape={inspector.let_go()}>

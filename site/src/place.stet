@@ -9,6 +9,14 @@ pub data Place { seed: Seed, blow: Size, sieve: Sieve }
 
 // Each part is judged alone, and is none if the address lacks it.
 pub fn Place.read(gong: Str?, blow: Str?, sieve: Str?) -> Place {
+  claim result.seed == (if gong?.to_int() is some(n) and 1 <= n <= 9_999 { n } else { 7 })
+  claim result.blow == (if blow?.to_int() is some(n) and 0 <= n <= 364 { n } else { 0 })
+  claim result.sieve == (if sieve?.to_int() is some(n) and 0 <= n <= 100 { n } else { 0 })
+
+  // No address stops the page, or sends it off the end of the strip.
+  claim never panics
+  claim result.blow <= blow_count
+
   Place {
     seed: number_in(gong, 1, last_seed) else 7,
     blow: number_in(blow, 0, blow_count) else 0,
@@ -28,6 +36,13 @@ pub fn Place.link(self) -> Href {
 fn number_in(part: Str?, least: Int, most: Int) -> Int? {
   number = try part?.to_int()
   if least <= number <= most { number } else { none }
+}
+
+// `link` spells each part in this way, or leaves it out.
+pub proof fn reads_back(place: Place) {
+  require place.blow <= 364
+  claim Place.read("{place.seed}", "{place.blow}", "{place.sieve}") == place
+  claim Place.read("{place.seed}", none, none) == Place { seed: place.seed, blow: 0, sieve: 0 }
 }
 
 expect Place.read("44", "0200", "055") == Place { seed: 44, blow: 200, sieve: 55 }
