@@ -46,7 +46,7 @@ def page_session():
 
 class Handler(http.server.SimpleHTTPRequestHandler):
     def do_GET(self):
-        if self.path == "/":
+        if self.path.partition("?")[0] == "/":
             page = (site / "index.html").read_bytes()
             self.reply("text/html", page + b'<script src="ear.js"></script>')
         elif self.path == "/ear.js":
