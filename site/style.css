@@ -58,6 +58,7 @@ h2, h2 label {
 .foundry { margin-top: auto }
 .foundry form { display: flex; flex-direction: row; flex-wrap: wrap; gap: 0.4rem }
 .foundry input { width: 4.2rem; text-align: center }
+.foundry .hint { min-height: 2lh }  /* Or the field would jump as the hint changed. */
 
 /* On a narrow screen the wings come apart, and everything goes in one column under the gong. */
 @media (max-width: 60rem) {

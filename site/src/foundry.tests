@@ -34,3 +34,10 @@ test "a number that isn't a gong's is refused, in the address and in the field" 
   tab.click("Any")
   expect tab.address() == "/?gong={tab.value("Gong number")}" and tab.is_enabled("Pour")
 }
+
+test "the field stays put when its hint changes" {
+  tab = open_gong()
+  field = tab.bounding_box("Gong number")
+  tab.type("Gong number", "")
+  expect tab.bounding_box("Gong number") == field
+}
