@@ -205,3 +205,15 @@ test "after a visitor's blow the address has the number that's showing, but not 
   expect_at(tab, 7, reopened, 0)
   expect tab.is_disabled("Take it back")
 }
+
+test "following the smith leaves a half-typed number and the open explanation alone" {
+  set_time_limit(120s)
+  tab = open_gong("/?gong=7&blow=355")
+  tab.type("Gong number", "12")
+  tab.click("Hammer")
+  tab.click("Where does the face come from?")
+  wait(1s)
+  expect_address_soon(tab, "gong=7&blow=364")
+  tab.click("Back to the gong")
+  expect tab.value("Gong number") == "12"
+}
