@@ -68,6 +68,14 @@ No proof covers the views, or the glue that hands the page's state to the proved
 - Only tested: what a place is worth, against the rule in plain hertz, which overtone is struck and where, that his plan is evenly spread and repeats, the line, the captions and the strip's bars.
 - Only tested: the chalk ring. `stet test` tries its share on five gongs, and slow/every_gong.stet on all 9,999.
 
+**The address keeps your place, and no address breaks the page.**
+- Proved: whatever text the three parts hold, reading them never panics. Each gives its own number if that's in range, and otherwise gong 7, blow 0 or an open sieve. So an old link's number is read as blow 0 with the sieve open. Any gong, sieve and blow up to 364 are read back from their digits.
+- Only tested: splitting an address into those parts, seven mangled ones included, that the page opens there just as a drag would leave it, how the address is spelled, and that it follows within a second.
+
+**Using the page adds nothing to the browser's history.**
+- Checked by the compiler: no handler or task pushes an address or a step through the router. That leaves out links and direct calls to the browser's history, and the page has neither.
+- Only tested: that Back then leaves the page. test/address.sh counts Chromium's history after a fast drag and a pour.
+
 **No fleck is gained or lost.**
 - Proved: there are 100,000 flecks at every blow, each with the home that it was poured at. In every frame, the counts of kept and sieved flecks add up to 100,000.
 - Proved: every frame pastes each fleck, with its own cut and where it lies, and makes just 100,000 pastes. The proof stops at the call of `Collage.paste`.
@@ -122,6 +130,6 @@ No proof covers the views, or the glue that hands the page's state to the proved
 
 - site/src/bronze/ has the model and its claims, with no vars or views. Start with tuning.stet and tremble.stet, and strip.stet for your blows.
 - site/src/picture/ turns that into pixels. easel.stet, and what it calls, runs as Wasm.
-- site/src/ has the page. forge.stet holds its state, and each panel has a file and page tests. timing.tests has the plain model of the beats.
+- site/src/ has the page. forge.stet holds its state, and each panel has a file and page tests. address.stet keeps the address, by the rules in place.stet. timing.tests has the plain model of the beats.
 
 The page uses Stet's look, icons, dialog and extra/gestures, and the zoom rules and buttons of extra/zoomable. It leaves out the `Zoomable` view, which enlarges a finished picture, since the flecks have to be painted again at each scale. It also leaves out extra/data_table, since the overtones are seven toggle buttons, with nothing to sort or filter.
