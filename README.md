@@ -56,65 +56,74 @@ The model is simple. The ringing never dies away. A blow spreads the flecks in i
 
 ## Its rules
 
-No proof covers the views, or the glue that hands the page's state to the proved functions. Page tests check those.
+An overtone's *beat* is how fast its two tones slip in and out of step. Its *phase* is how far through that cycle they are, and is zero when they're in step.
+
+The proofs share three gaps:
+- They don't cover the controls, the words on the page, or the code that hands the page's state to the proved functions. Those are only tested.
+- A proof about drawing says what the page asks to have drawn. It doesn't say that this looks right, or that nothing covers it.
+- The proofs about phases assume that their arithmetic doesn't overflow.
 
 **Your blow changes nothing before it.**
-- Proved: the earlier blows stay as they were, so their flecks do, and each keeps every overtone's beat and phase.
+- Proved: the earlier blows stay as they were. At each of them, every fleck has the same place, and every overtone the same beat and phase.
 - Only tested: that their pictures are then the same, and that taking a blow back restores the strip and its pictures.
 
 **However you strike, the last blow leaves the gong in tune and staring.**
-- Proved: your blow changes its own overtone's beat and no other, by what its place is worth, stopping at in tune and at 3 Hz. The blows after it are the smith's. His fresh plan has a blow for each 0.025 Hz of each beat, each slows its beat, and together they mend just what's left. After the last blow every beat and phase is zero, as when he works alone, and the sieve's count depends on no other effect of the blows.
+- Proved: your blow changes its own overtone's beat and no other, by the amount that was worked out for its place, stopping at in tune and at 3 Hz.
+- Proved: the blows after it are the smith's, one for each 0.025 Hz of each beat. Each slows its beat, and together they mend just what's left.
+- Proved: after the last blow every beat and phase is zero, as when he works alone. Blows change the count of kept flecks only through the phases, so that's the same too.
 - Proved: a strip never has over 60 of your blows, and one is refused just when 60 come before it.
-- Only tested: what a place is worth, against the rule in plain hertz, which overtone is struck and where, that his plan is evenly spread and repeats, the line, the captions and the strip's bars.
+- Only tested: that a place's amount follows the rule under "Striking it yourself", which overtone is struck and where, and that his plan is evenly spread and always the same. So are the line, the captions and the strip's bars.
 - Only tested: the chalk ring. `stet test` tries its share on five gongs, and slow/every_gong.stet on all 9,999.
 
 **The address keeps your place, and no address breaks the page.**
-- Proved: whatever text the three parts hold, reading them never panics. Each gives its own number if that's in range, and otherwise gong 7, blow 0 or an open sieve. So an old link's number is read as blow 0 with the sieve open. Any gong, sieve and blow up to 364 are read back from their digits.
+- Proved: whatever text is given for the gong, the blow and the sieve, reading it never crashes. Each gives its own number if that's in range, and otherwise gong 7, blow 0 or an open sieve. So an old link is read as its gong, at blow 0 with the sieve open. Any gong, any sieve and any blow up to 364 are read back from their digits.
 - Only tested: splitting an address into those parts, seven mangled ones included, that the page opens there just as a drag would leave it, how the address is spelled, and that it follows within a second.
+- No proof covers the rest of an address. Today one with a user name before the host gives a blank page (see REVIEWS.md).
 
 **Using the page adds nothing to the browser's history.**
-- Checked by the compiler: no handler or task pushes an address or a step through the router. That leaves out links and direct calls to the browser's history, and the page has neither.
+- Checked by the compiler: the page never asks Stet's router to add to the history. That leaves out links and direct calls to the browser's history, and the page has neither.
 - Only tested: that Back then leaves the page. test/address.sh counts Chromium's history after a fast drag and a pour.
 
 **No fleck is gained or lost.**
 - Proved: there are 100,000 flecks at every blow, each with the home that it was poured at. In every frame, the counts of kept and sieved flecks add up to 100,000.
-- Proved: every frame pastes each fleck, with its own cut and where it lies, and makes just 100,000 pastes. The proof stops at the call of `Collage.paste`.
-- Only tested: that a paste colors the right pixels. A test lays all 100,000 flecks apart and finds each in the picture, dimmed if it's sieved. No cut vanishes on a tiny stage.
+- Proved: every frame draws each fleck once, in its own shape and where it lies.
+- Only tested: that drawing a fleck colors the right pixels. A test lays all 100,000 flecks apart and finds each in the picture, dimmed if it's sieved. No shape vanishes on a tiny stage.
 
 **Going back to a blow restores the same picture.** A blow's picture is its first frame, which Freeze holds. The gong rings afresh from there, so the same motion starts over. Blow 0 is the pour, so it comes back orange and cools again. Every later blow is cold.
 - Proved: where each fleck lies depends only on which blows have landed, however you got there. Given the same blow, phases, heat, view and controls, the flecks' pixels are identical, whatever was painted in between.
 - Only tested: that going back gives the painter those same things, at blow 0 and after starting over too, and that the canvas then has the same colors at a spread of places.
 
 **The mask comes from the vibration alone.** The mould may favor faces, so long as the sieve sees only trembles.
-- Proved: the trembles that the painter sieves, and that are counted, are just the vibration's at the scene's phases.
+- Proved: the mask and its count both come from one set of trembles, worked out for the phases and the overtones that are showing. That these are really this gong's trembles is only tested, so the proof alone wouldn't rule out a drawn face.
 - Proved: with trembles graded in 256 steps, the sieve never keeps a fleck while taking a calmer one, and a finer sieve never gives one back. An open sieve keeps them all.
 - Only tested: the trembles themselves, against playing all fourteen tones as sine waves, that a wider swing never gets a calmer grade, that a fleck is lit or dark by its own tremble, that a damped overtone has no say, and that the mask is mirrored.
 - Only tested: pupils, eye holes and a mouth. `stet test` tries 24 seeds, and slow/every_gong.stet tries all 9,999, leaving out the corners of the mouth.
 
 **It moves exactly as fast as the tones beat.** The face may jump when Hammer is pressed, since a struck gong rings afresh, and at a blow of yours, even when it's replayed.
 - Proved: over any rest, and in each millisecond of the smith's work, each overtone's phase moves by just what its sharp tone gains on its true one. While he works, no time is lost and no phase jumps as a blow of his lands. That leaves out the millisecond in which one of yours does.
-- Proved: pressing Hammer lands the next blow at once, and there the phases do jump. If the blow is his, they lose just what was rung since the last blow, and gain the usual 100 ms. If a rest carried over, that blow would look different each time, and the last wouldn't leave the tones in step. After the last blow, Hammer starts over at blow 1. Wherever it's pressed, it leaves the gong cold.
+- Proved: pressing Hammer lands the next blow at once, and there the phases do jump. If the blow is his, they go to where they'd be if he had never rested, so it looks the same each time. After the last blow, Hammer starts over at blow 1. Wherever it's pressed, it leaves the gong cold.
 - Proved: each of his blows slows one beat and quickens none. When he works alone, some beat is left until the last blow, and after it every phase stays at zero.
-- Only tested: that the page follows those phases. Its listed tones and its exact count of kept flecks are compared with a plain model of all seven overtones, through resting, hammering, starting over, a freeze, a hidden tab, a new pour and a replay of a blow of yours. Each thumbnail is compared at one pixel. That the smith is never over 100 ms from his last blow while he works, which the first proof starts from, is checked throughout the page tests, as is that the gong never glows meanwhile.
-- The claims about phases assume that their arithmetic doesn't overflow. Time is counted from frame to frame, so a press counts from the frame before it. A slow frame counts in full, and time stops while the tab is hidden.
+- Only tested: that the page follows those phases. Its listed tones and its exact count of kept flecks are compared with a plain model of all seven overtones, through resting, hammering, starting over, a freeze, a hidden tab, a new pour and a replay of a blow of yours. Each thumbnail is compared at one pixel.
+- Only tested: that while the smith works, his latest blow is always under 100 ms old, which the first proof assumes, and that the gong never glows. Every page test checks both.
+- Time is counted from frame to frame, so a press counts from the frame before it. A slow frame counts in full, and time stops while the tab is hidden.
 
 **The sound is the tones that move the face.** Silence it, Freeze and hiding the tab each quiet it.
-- Proved: while the sound is off no overtone is cued to play, and while it's on, just the chosen ones are. Each cue has its overtone's beat and phase at the instant that it's made for.
-- Only tested: that each control sends those cues, with the picture's beats and phases, and the samples that are made from them. test/playback.py checks which pitches the built page really plays in Chromium. Nobody has listened to it.
-- Only tested: that the sound stays in step with the face. It's cued afresh twice a second. slow/in_step.js checks that it lags by at most 100 ms, once it has settled after a pour, a dropout or a stall. That leaves out the loudspeaker's own delay.
+- Proved: while the sound is off no overtone is told to play, and while it's on, just those that shake the face are. Each is given its own beat and phase at that instant.
+- Only tested: that each control passes this on to the speaker, the sound that's made from it, and the hammer's knock. test/playback.py checks which pitches the built page really plays in Chromium. Nobody has listened to it.
+- Only tested: that the sound stays in step with the face. It's put back in step twice a second. slow/in_step.js checks that it lags by at most 100 ms, once it has settled after a pour, a dropout or a stall. That leaves out the loudspeaker's own delay.
 
 **A fleck lights up every blow that moves it.**
 - Proved: its list has each blow that changes its place, and no other, and says rightly which have landed. A blow moves nothing that was poured outside its dent.
-- Proved: drawing the list draws a dent for each of its blows, and no other, and a number for each of the first 40. Each number goes in the place that was found for its own dent. The proof stops at the calls of `draw_dent` and `draw_number`.
-- Proved: its trail starts where it was poured, and has each place where a blow has left it so far. That whole trail is drawn, and no other. The proof stops at the call of `draw_trail`.
+- Proved: drawing the picked fleck draws a dent for each blow on its list, and no other, and a number for each of the first 40. Each number goes in the place that was found for its own dent.
+- Proved: its trail starts where it was poured, and has each place where a blow has left it so far. That whole trail is drawn, and no other.
 - Only tested: that a blow moves the flecks inside its dent, and how far. The proofs would hold if it moved none.
 - Only tested: that a click picks the paper that shows under the pointer, or in a gap a fleck beside it, that its trail is in order and has no other stops, the list in the panel and on the strip, and each ring, ray, stop and number's lozenge of one fleck, which are read off the canvas.
-- Only tested: that every number is on the stage, and clear of the others and of the zoom buttons, for up to 40 numbers on a stage of 290 pixels or more. One that has no room on its ray goes to the nearest clear place, so they gather at the edge if you pan away.
+- Only tested: that every number is on the stage, and clear of the others and of the zoom buttons, for up to 40 numbers on a stage of 290 pixels or more. One that has no room on its ray goes to the nearest clear place, so they gather at the edge if you pan away. Today the fleck itself can hide the number of a blow that lands on it (see REVIEWS.md).
 - Only tested: that the digits on the canvas are the panel's. test/numbers.sh reads one fleck's as they're written.
 - Checked only by eye: that the digits are legible, and sit on their lozenges.
 
 **A blow flashes where it lands.**
-- Proved: the blows that flash are the latest ones, for 400 ms each at the smith's pace. Each flash is centered where its blow landed, and nothing else glows on a cold gong. The proof stops at the calls of `glow`.
+- Proved: the blows that flash are the latest ones, for 400 ms each at the smith's pace. Each flash is centered where its blow landed, and nothing else glows on a cold gong.
 - Only tested: that a flash is an orange ring, which is read off the canvas for one blow.
 
 **You can watch the face while you drag.** In a window from 640 to 960 pixels wide and 340 to 450 high, as on a phone held sideways, the gong is at least 270 pixels across. It, the gold button, Hammer and the strip show whole without scrolling, and the other controls scroll down beside it.
