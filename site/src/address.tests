@@ -1,6 +1,6 @@
 import test_tabs { BrowserTab, css, open_blank_tab, role, wait }
 import ./bronze/point { Point }
-import ./looking { color_of, counts, glimpse, open_gong, open_to_strike, strike_middle }
+import ./looking { color_of, counts, glimpse, open_gong, strike_middle }
 
 with test_tabs
 
@@ -190,20 +190,71 @@ test "a change that's undone at once, or made just before the tab is hidden, is 
   expect_address_soon(tab, "gong=7")
 }
 
-test "after a visitor's blow the address has the number that's showing, but not the blow itself" {
+const usual_hint = "Every number hides a different face. The address keeps your place."
+const struck_hint = "Your own blows aren't kept. The address stops just before them."
+
+fn open_and_strike(link: Str) -> BrowserTab {
+  tab = open_gong(link)
+  tab.click("Strike it yourself")
+  strike_middle(tab)
+  tab
+}
+
+fn count_and_hint(tab: BrowserTab) -> List<Text> { tab.texts(css(".count, .foundry .hint")) }
+
+test "the address stops just before a visitor's blow, and a reload comes back there" {
   set_time_limit(120s)
-  (from, reopened) = each((99, 100), (364, 0))
-  tab = open_to_strike(7)
-  tab.type("Blow", "{from}")
-  strike_middle(tab)
-  expect_address_soon(tab, "gong=7&blow={from + 1}")
-  tab.click("Take it back")
-  expect_address_soon(tab, "gong=7&blow={from}")
-  strike_middle(tab)
-  wait(1s)
+  tab = open_and_strike("/?gong=7&blow=200&sieve=67")
+  expect count_and_hint(tab) == ["Blow 201 of 281", struck_hint]
+  expect_address_soon(tab, "gong=7&blow=200&sieve=67")
+  for (shown, named) in [(281, 200), (100, 100), (281, 200)] {
+    tab.type("Blow", "{shown}")
+    expect_address_soon(tab, "gong=7&blow={named}&sieve=67")
+    expect count_and_hint(tab) == ["Blow {shown} of 281", struck_hint]
+  }
+
   tab.reload()
-  expect_at(tab, 7, reopened, 0)
-  expect tab.is_disabled("Take it back")
+  expect count_and_hint(tab) == ["Blow 200 of 364", usual_hint] and tab.is_disabled("Take it back")
+  expect tab.has_text(css(".layer", showing: "Nose"), "1100.000 and 1100.444 Hz")
+  expect tab.is_visible("The smith's blow slowed Mouth by 0.006 Hz.")
+}
+
+test "the address stops before whichever of the visitor's blows is first, as they're taken back" {
+  set_time_limit(120s)
+  tab = open_and_strike("/?gong=7&blow=200&sieve=67")
+  tab.type("Blow", "100")
+  strike_middle(tab)
+  expect count_and_hint(tab) == ["Blow 101 of 270", struck_hint]
+  expect_address_soon(tab, "gong=7&blow=100&sieve=67")
+  tab.click("Take it back")
+  tab.type("Blow", "250")
+  expect count_and_hint(tab) == ["Blow 250 of 281", struck_hint]
+  expect_address_soon(tab, "gong=7&blow=200&sieve=67")
+  tab.click("Take it back")
+  expect count_and_hint(tab) == ["Blow 200 of 364", usual_hint]
+  tab.type("Blow", "250")
+  expect_address_soon(tab, "gong=7&blow=250&sieve=67")
+}
+
+test "a blow that's struck on the finished face leaves the address at that face" {
+  tab = open_and_strike("/?gong=7&blow=364&sieve=67")
+  expect count_and_hint(tab) == ["Blow 365 of 385", struck_hint]
+  expect_address_soon(tab, "gong=7&blow=364&sieve=67")
+  tab.reload()
+  expect_at(tab, 7, 364, 67)
+  expect counts(tab)[0] == 71_534 and tab.is_visible("Every overtone is in tune")
+}
+
+test "a blow that's struck on the pour leaves no blow in the address, which follows the sieve" {
+  tab = open_and_strike("/?gong=7&sieve=67")
+  expect count_and_hint(tab) == ["Blow 1 of 299", struck_hint]
+  expect_address_soon(tab, "gong=7&sieve=67")
+  tab.type("Sieve", "50")
+  expect_address_soon(tab, "gong=7&sieve=50")
+  tab.type("Gong number", "0")
+  expect count_and_hint(tab)[1] == "Gongs are numbered from 1 to 9999."
+  tab.click("Any")
+  expect count_and_hint(tab) == ["Blow 0 of 364", usual_hint]
 }
 
 test "following the smith leaves a half-typed number and the open explanation alone" {

@@ -208,7 +208,7 @@ test "a click off the disc, a drag and a pinch land nothing, and a click on it l
 
   click_at(tab, Point { x: 0.2, y: 0.2 })
   expect tab.value("Blow") == "1" and tab.is_visible("One fleck")
-  expect tab.address() == "/?gong=7&blow=1"
+  expect tab.address() == "/?gong=7"
   tab.click("Strike it yourself")
   click_at(tab, Point { x: 0.2, y: 0.2 })
   expect tab.value("Blow") == "1" and not tab.is_visible("One fleck")
