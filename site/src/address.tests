@@ -1,6 +1,7 @@
-import test_tabs { BrowserTab, css, open_blank_tab, role, wait }
+import random
+import test_tabs { BrowserTab, TestColor, css, open_blank_tab, role, wait }
 import ./bronze/point { Point }
-import ./looking { color_of, counts, glimpse, open_gong, strike_middle }
+import ./looking { color_of, counts, glimpse, open_gong, strike_middle, wait_for_a_frame }
 
 with test_tabs
 
@@ -255,6 +256,50 @@ test "a blow that's struck on the pour leaves no blow in the address, which foll
   expect count_and_hint(tab)[1] == "Gongs are numbered from 1 to 9999."
   tab.click("Any")
   expect count_and_hint(tab) == ["Blow 0 of 364", usual_hint]
+}
+
+type Move = strike | strike_earlier | drag | take_back
+
+fn picture_of(tab: BrowserTab) -> (List<TestColor>, List<Text>) {
+  wait_for_a_frame()
+  (glimpse(tab), tab.texts(css(".tally, .layer small, .outcome")))
+}
+
+test "whatever has been struck, the address opens the picture that its blow has on that strip" {
+  set_time_limit(240s)
+  seed = each(7, 311)
+  var rng = random.new(seed)
+  var moves = List.filled_by(8, index => Move.all[index % Move.all.size])
+  rng.shuffle(edit moves)
+  tab = open_and_strike("/?gong={seed}&blow={rng.between(200, 364)}&sieve=67")
+  tab.click("Freeze")
+  var pictures = Map<Text, (List<TestColor>, List<Text>)>()
+  for move in moves {
+    last = tab.attribute("Blow", "max")?.to_int() else panic("the strip has an end")
+    match move {
+      :strike => strike_middle(tab)
+      :strike_earlier => {
+        tab.type("Blow", "{rng.below(last / 2)}")
+        strike_middle(tab)
+      }
+      :drag => tab.type("Blow", "{rng.between(0, last)}")
+      :take_back => if tab.is_enabled("Take it back") { tab.click("Take it back") }
+    }
+
+    wait(1s)
+    (link, shown) = (tab.address(), tab.value("Blow"))
+    tab.type("Blow", link.cut_text("blow=").1?.cut('&').0 else "0")
+    picture = picture_of(tab)
+    expect pictures.get_or_insert(link, picture) == picture
+    tab.type("Blow", shown)
+  }
+
+  expect pictures.size >= 3
+  for link, picture in pictures {
+    tab.visit(link)
+    tab.click("Freeze")
+    expect picture_of(tab) == picture
+  }
 }
 
 test "following the smith leaves a half-typed number and the open explanation alone" {

@@ -5,7 +5,10 @@ import ./bronze/smith { blow_count }
 pub const last_seed = 9_999
 pub type Seed = Int where 1 <= it <= last_seed
 
-pub data Place { seed: Seed, blow: Size, sieve: Sieve }
+// An address opens the smith's own plan, so it can't name a blow past the end of that.
+type BlowNumber = Int where 0 <= it <= blow_count
+
+pub data Place { seed: Seed, blow: BlowNumber, sieve: Sieve }
 
 // Each part is judged alone, and is none if the address lacks it.
 pub fn Place.read(gong: Str?, blow: Str?, sieve: Str?) -> Place {
@@ -40,7 +43,6 @@ fn number_in(part: Str?, least: Int, most: Int) -> Int? {
 
 // `link` spells each part in this way, or leaves it out.
 pub proof fn reads_back(place: Place) {
-  require place.blow <= 364
   claim Place.read("{place.seed}", "{place.blow}", "{place.sieve}") == place
   claim Place.read("{place.seed}", none, none) == Place { seed: place.seed, blow: 0, sieve: 0 }
 }
