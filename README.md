@@ -28,9 +28,9 @@ The address keeps your place, so a face can be shared or reloaded. It holds the 
 - **It follows** every change to them within a second, even while the smith works or the sieve moves. One that's just been opened stays as it is until something changes or you pour. Then any unknown parts go.
 - **Opening it** goes straight to that blow with the sieve set, as if you had dragged the strip there. So the gong is cold from blow 1 on, and the latest blows flash for a moment. The smith is resting, time isn't frozen and the sound is off. The zoom, a picked fleck and a chosen overtone aren't kept.
 - **Each part is judged alone,** in any order. A bad gong number gives gong 7. A blow that isn't a whole number from 0 to 364 counts as 0, and so does a sieve that isn't one from 0 to 100. Leading zeros are fine, unknown parts are ignored, and of a part that's repeated the first counts.
-- **Your own blows aren't in it.** After you've struck, it still gives the number of the blow that's showing. That opens the smith's own blow of that number, or blow 0 if it's over 364.
+- **Your own blows aren't in it.** At or after the first of yours on the strip, it gives the blow just before that one. The hint under the gong number says so while the strip holds one, unless it has to say that what you've typed there is no gong's number.
 
-Three rules always hold. An old link, with only a gong's number, opens as it always did. No address breaks the page. And using the page adds nothing to the browser's history, so one press of Back leaves it.
+Four rules always hold. Whatever you've struck, the address opens the picture that its blow has on your own strip. An old link, with only a gong's number, opens as it always did. No address breaks the page. And using the page adds nothing to the browser's history, so one press of Back leaves it.
 
 ## Striking it yourself
 
@@ -74,6 +74,11 @@ The proofs share three gaps:
 - Proved: a strip never has over 60 of your blows, and one is refused just when 60 come before it.
 - Only tested: that a place's amount follows the rule under "Striking it yourself", which overtone is struck and where, and that his plan is evenly spread and always the same. So are the line, the captions and the strip's bars.
 - Only tested: the chalk ring. `stet test` tries its share on five gongs, and slow/every_gong.stet on all 9,999.
+
+**Whatever you've struck, the address opens the picture that its blow has on your own strip.**
+- Proved: the blow that's picked for the address is the one that's showing, or else the one just before the first of yours.
+- Proved: up to there, however you've struck, your strip has the blows of the smith's own plan, with the same beats and phases.
+- Only tested: that the address gives that blow, and that the pictures are then the same, after strikes, drags and taking back in a drawn order.
 
 **The address keeps your place, and no address breaks the page.**
 - Proved: whatever text is given for the gong, the blow and the sieve, reading it never crashes. Each gives its own number if that's in range, and otherwise gong 7, blow 0 or an open sieve. So an old link is read as its gong, at blow 0 with the sieve open. Any gong, any sieve and any blow up to 364 are read back from their digits.

@@ -7,7 +7,8 @@ import ./sifting
 // A browser ignores or refuses changes of address that come too fast, as a drag's would.
 const time_between_writes = 500ms
 
-live showing = Place { seed: forge.seed, blow: forge.struck, sieve: sifting.setting }
+// The visitor's own blows aren't in it, so it stops just before them.
+live wanted = Place { seed: forge.seed, blow: forge.last_untouched, sieve: sifting.setting }
 var kept = read()
 
 pub fn read() -> Place {
@@ -15,13 +16,13 @@ pub fn read() -> Place {
 }
 
 pub fn write() {
-  @kept = @showing
+  @kept = @wanted
   router.replace(@kept.link())
 }
 
 task follow_the_place {
   loop {
-    await until @showing != @kept
+    await until @wanted != @kept
     write()
     await sleep(time_between_writes)
   }

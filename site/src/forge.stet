@@ -36,6 +36,7 @@ pub live strike_count = @strikes.size
 pub live blows = @strip.blows
 pub live blow_count = @blows.size
 pub live struck = @now.struck
+pub live last_untouched = @strip.last_untouched(@struck)
 pub live showing = @blows.get(@struck - 1)
 pub live heat = @now.heat()
 pub live beats = Overtone.all.map(overtone => beat(@blows, @struck, overtone))

@@ -24,6 +24,8 @@ pub view Foundry() {
     <p class="hint">
       if @wanted is none {
         "Gongs are numbered from 1 to {last_seed}."
+      } else if forge.strike_count > 0 {
+        "Your own blows aren't kept. The address stops just before them."
       } else {
         "Every number hides a different face. The address keeps your place."
       }

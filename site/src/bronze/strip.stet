@@ -96,6 +96,49 @@ pub fn Strip.with_blow(
   Strip { blows }
 }
 
+// That blow, unless a visitor's has landed by then. If so, the one just before the first of theirs.
+pub fn Strip.last_untouched(self, struck: Size) -> Size {
+  require struck <= @blows.size
+  claim result <= struck and is_untouched(@blows, result)
+  claim result == struck or @blows[result].is_visitors()
+
+  @blows[..struck].find_where(blow => blow.is_visitors()) else struck
+}
+
+// Nothing calls this. It proves that every strip that's made from the smith's `own` plan, by any
+// number of blows, still starts like it.
+pub fn keeps_the_smiths_start(
+  own: Strip,
+  strip: Strip,
+  struck: Size,
+  at: Spot,
+  overtone: Overtone,
+  pairs: [Pair],
+  seed: Int,
+) -> ProofOnly<Bool> {
+  require struck <= strip.blows.size
+  proved require strip == own or starts_like(own.blows, strip.blows)
+  claim result
+
+  after = strip.with_blow(struck, at, overtone, pairs, seed) else strip
+  proof_only(starts_like(own.blows, after.blows))
+}
+
+// Whether `blows` has the same blows, beats and phases as `own`, up to the first of a visitor's.
+spec fn starts_like(own: [Blow], blows: [Blow]) -> Bool {
+  every number in 0..=blows.size {
+    if is_untouched(blows, number) {
+      number <= own.size
+        and blows[..number] == own[..number]
+        and every overtone: Overtone { rings_alike(own, blows, number, overtone) }
+    }
+  }
+}
+
+spec fn is_untouched(blows: [Blow], struck: Int) -> Bool {
+  0 <= struck <= blows.size and every index in 0..struck { not blows[index].is_visitors() }
+}
+
 // Whether an overtone has the same beat and phase after that many of either list's blows.
 spec fn rings_alike(these: [Blow], those: [Blow], struck: Int, overtone: Overtone) -> Bool {
   0 <= struck <= min(these.size, those.size)
