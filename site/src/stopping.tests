@@ -72,3 +72,89 @@ test "the gold button pours at once after a drag to the last blow, even from und
   tab.click(css(gold))
   expect tab.value("Gong number") != "7"
 }
+
+// A key that's held repeats.
+fn hold(tab: BrowserTab, hand: Hand, time: Duration) {
+  wait(time)
+  if hand is :space | :enter {
+    for _ in 0..3 { tab.key_repeat(hand.name) }
+  }
+}
+
+// He lands the last blow half a second from now.
+fn hammer_near_the_end(tab: BrowserTab) {
+  tab.type("Blow", "358")
+  tab.click("Hammer")
+}
+
+fn wait_for_the_last_blow(tab: BrowserTab) {
+  expect becomes_true(1s, () => tab.value("Blow") == "364")
+}
+
+test "however a press to stop him is made and timed, it only stops him, and the next one works" {
+  set_time_limit(240s)
+  (button, hand) = (each(gold, play), Hand.all[each(0..Hand.all.size)])
+  tab = open_gong("/?gong=7&sieve=67")
+
+  // It begins while he works, or this long after his last blow.
+  timings: List<(Duration?, Duration)> = [(none, 0ms), (none, 1_250ms), (0ms, 0ms), (480ms, 250ms)]
+  for (lateness, length) in timings {
+    hammer_near_the_end(tab)
+    if lateness is some(time) {
+      wait_for_the_last_blow(tab)
+      wait(time)
+    }
+
+    press(tab, button, hand)
+    hold(tab, hand, length)
+    let_go(tab, hand)
+    is_in_time = lateness is none and (length == 0ms or hand == :enter)
+    expect_resting_at(tab, if is_in_time { "Blow 359 of 364" } else { "Blow 364 of 364" })
+    wait(520ms)
+  }
+
+  // The half second passes even while time is frozen.
+  hammer_near_the_end(tab)
+  wait_for_the_last_blow(tab)
+  tab.click("Freeze")
+  wait(520ms)
+  press(tab, button, hand)
+  let_go(tab, hand)
+  expect tab.value("Blow") == if button == gold { "0" } else { "1" }
+}
+
+test "a last blow that lands as soon as Hammer is pressed has its half second too" {
+  tab = open_gong("/?gong=7&blow=363&sieve=67")
+  tab.double_click("Hammer")
+  wait(480ms)
+  tab.click(css(gold))
+  expect_resting_at(tab, "Blow 364 of 364")
+}
+
+test "the gold button still sieves while he works, and just after he has finished" {
+  set_time_limit(120s)
+  tab = open_gong("/?gong=7")
+  hammer_near_the_end(tab)
+  if each(false, true) { wait_for_the_last_blow(tab) }
+  tab.click("Sieve out the trembling")
+  tab.set_frame_rate(1)
+  wait(4s)
+  expect_resting_at(tab, "Blow 364 of 364")
+}
+
+test "a press that slides off its button is forgotten" {
+  tab = open_gong("/?gong=7&sieve=67")
+  hammer_near_the_end(tab)
+  press(tab, play, :mouse)
+  tab.point_at(css(play), 8.0, -100.0)
+  let_go(tab, :mouse)
+  press(tab, play, :space)
+  tab.focus("Freeze")
+  let_go(tab, :space)
+  wait(1_250ms)
+  expect_resting_at(tab, "Blow 364 of 364")
+
+  // A screen reader clicks with no press.
+  tab.fire_event(css(play), "click")
+  expect tab.value("Blow") == "1"
+}
