@@ -16,6 +16,7 @@ The gold button leads you through, and then pours another gong with the sieve op
 
 - **Sieve** chooses how still a fleck has to be to stay in the mask.
 - **Drag the strip** to any blow. Its bars show how sour the gong still is. **Hammer** plays the blows, and **Freeze** stops time.
+- **Stop the smith** with Rest or "Stay the smith's hand". A press that begins while he works only stops him, as you let go, and does nothing if he has finished by then. Nor does one that begins within half a second after his last blow. The gold button still sieves whenever it offers to, and holding Enter on either button counts as one press.
 - **Choose an overtone** to see its layer alone, or the rest of the face without it.
 - **Click the gong** to zoom to one fleck and light up its blows. A move of under 0.05 mm reads "less than 0.1 mm". Escape lets the fleck go. The wheel, a pinch, `+` and `-` zoom, a drag or the arrows pan, and Enter picks the fleck in the middle.
 - **Hear it ring** plays the same tones that move the face.
@@ -84,6 +85,9 @@ The proofs share three gaps:
 - Proved: whatever text is given for the gong, the blow and the sieve, reading it never crashes. Each gives its own number if that's in range, and otherwise gong 7, blow 0 or an open sieve. So an old link is read as its gong, at blow 0 with the sieve open. Any gong, any sieve and any blow up to 364 are read back from their digits.
 - Only tested: splitting an address into those parts, seven mangled ones included, that the page opens there just as a drag would leave it, how the address is spelled, and that it follows within a second.
 - No proof covers the rest of an address. Today one with a user name before the host gives a blank page (see REVIEWS.md).
+
+**A press that's meant to stop the smith never pours a gong or starts him over.**
+- Only tested: both buttons, by a mouse, a finger, the space bar and Enter, pressed in time, across the last blow and at each end of the half second after it.
 
 **Using the page adds nothing to the browser's history.**
 - Checked by the compiler: the page never asks Stet's router to add to the history. That leaves out links and direct calls to the browser's history, and the page has neither.

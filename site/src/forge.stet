@@ -48,6 +48,9 @@ pub live target = @mix.chosen() else sourest(@blows, @struck)
 // The gong and the smith both wait for a hidden tab to come back.
 pub live is_running = @pace != :frozen and not @is_hidden
 
+// A visitor takes a moment to see that the smith has finished.
+pub live seems_at_work = @pace == :hammering or allow_time_to_react.running
+
 // The proof that the smith works in time starts from this.
 tested claim if @pace == :hammering { @now.rung_ms < ms_per_blow and @now.struck < @blow_count }
 
@@ -71,13 +74,30 @@ pub fn pour_another() { pour((@seed + Random.below(last_seed - 1)) % last_seed +
 pub fn go_to(blow: Size) {
   @now = Instant { struck: blow }
   @jumps += 1
-  if @pace == :hammering { @pace = :ringing }
+  stop_the_smith()
 }
 
 pub fn hammer() {
   @now.take_up_hammer(@blow_count)
   @jumps += 1
-  @pace = if @struck < @blow_count { :hammering } else { :ringing }
+  if @struck < @blow_count { @pace = :hammering } else { finish() }
+}
+
+// The smith has landed the last blow.
+fn finish() {
+  rest()
+  allow_time_to_react()
+}
+
+action allow_time_to_react() {
+  restart if running
+
+  await sleep(500ms)
+}
+
+// Leaves Freeze as it is.
+pub fn stop_the_smith() {
+  if @pace == :hammering { rest() }
 }
 
 // Returns false, and changes nothing, if the visitor's arm is tired.
@@ -111,7 +131,7 @@ task keep_time {
     frame = await next_frame_ms()
     passed = max(frame - last_frame, 0)
     if @pace == :hammering { @now.hammer(passed, @blow_count) } else { @now.ring(passed) }
-    if @pace == :hammering and @struck == @blow_count { rest() }
+    if @pace == :hammering and @struck == @blow_count { finish() }
     last_frame = frame
   }
 }

@@ -3,6 +3,7 @@ import ./bronze/smith
 import ./forge
 import ./listening { Listen }
 import ./sifting
+import ./stopping { Press, StopButton }
 
 type Chapter =
   | hot
@@ -91,9 +92,12 @@ table Step | label: Str {
   pour     | "Pour another gong"
 }
 
-fn take_next_step() {
+fn take_next_step(press: Press) {
+  // A double click takes just one step.
+  if press.click_count >= 2 or sifting.sift.running { return }
   match @next_step {
     :sieve | :loosen => sifting.sift()
+    :tune | :pour if press.is_to_stop => {}
     :tune => forge.hammer()
     :rest => forge.rest()
     :pour => {
@@ -106,14 +110,13 @@ fn take_next_step() {
 pub view Story() {
   <section class="story">
     <p role="status">{words(@reached)}</p>
-    // A double click takes just one step.
-    <button
+    <StopButton
       class="primary"
       aria-disabled={sifting.sift.running}
-      on.click={if event.click_count < 2 and not sifting.sift.running { take_next_step() }}
+      on.press={take_next_step(value)}
     >
       {@next_step.label}
-    </button>
+    </StopButton>
     <Listen/>
   </section>
 }

@@ -17,6 +17,7 @@ test "the main button leads from the pour to the stare, and on to another gong" 
   expect tab.has_text(role(:status), "hardly move")
   tab.click("Let the smith tune it")
   expect tab.has_text(role(:status), "straight at you")
+  wait(520ms)  // A sooner press is taken for one to stop him.
   tab.click("Pour another gong")
   expect tab.value("Blow") == "0" and tab.value("Gong number") != "7"
 }

@@ -3,6 +3,7 @@ import icons { Icon }
 import ./bronze/blow { Blow }
 import ./forge
 import ./inspector
+import ./stopping { StopButton }
 import ./striking { Striking }
 import ./wording { beat_in_words }
 
@@ -84,7 +85,7 @@ pub view Timeline() {
         max={forge.blow_count}
         value={forge.struck}
         on.input={forge.go_to(value)}
-        on.pointerdown={if forge.pace == :hammering { forge.rest() }}
+        on.pointerdown={forge.stop_the_smith()}
       />
     </div>
     <Striking/>
@@ -96,13 +97,16 @@ view Buttons() {
   live is_frozen = forge.pace == :frozen
 
   <div class="buttons">
-    <button class="small play" on.click={if @is_hammering { forge.rest() } else { forge.hammer() }}>
+    <StopButton
+      class="small play"
+      on.press={if value.is_to_stop { forge.stop_the_smith() } else { forge.hammer() }}
+    >
       if @is_hammering {
         <Icon name={icons.pause}/> "Rest"
       } else {
         <Icon name={icons.hammer}/> "Hammer"
       }
-    </button>
+    </StopButton>
     <button
       class="small ghost icon"
       aria-label="Previous blow"
