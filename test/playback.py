@@ -46,9 +46,9 @@ def page_session():
 
 class Handler(http.server.SimpleHTTPRequestHandler):
     def do_GET(self):
-        if self.path.partition("?")[0] == "/":
+        if self.path.partition("?")[0] in ("/", "/index.html"):
             page = (site / "index.html").read_bytes()
-            self.reply("text/html", page + b'<script src="ear.js"></script>')
+            self.reply("text/html", page + b'<script src="/ear.js"></script>')
         elif self.path == "/ear.js":
             self.reply("text/javascript", ear.read_bytes())
         else:

@@ -1,7 +1,16 @@
-// Opens addresses that have a user name, which a page test can't visit. Each is loaded and reloaded.
+// Varies the parts of an address that a page test can't: its user name and password, with its path
+// and fragment. Each address has to open, follow a change, and come back there after a reload.
+const users = ["", "guest@", "guest:gong@", ":gong@", "g%40h%3A:%2F%3F%23%zz@", "gäst:ゴング@"];
+const paths = ["/", "/index.html", "//"];
+const fragments = ["", "#", "#%", "#?blow=9"];
 const visits = [
   { user: "guest:gong@", rest: "/?gong=3&blow=5&sieve=67", place: [3, 5, 67], tones: "165.000 and 166.082 Hz" },
   { user: "guest@", rest: "/", place: [7, 0, 0] },
+  ...users.map((user, index) => ({
+    user,
+    rest: `${paths[index % paths.length]}?gong=44&blow=${10 * index}${fragments[index % fragments.length]}`,
+    place: [44, 10 * index, 0],
+  })),
 ];
 
 const find = selector => document.querySelector(selector);

@@ -1,0 +1,2 @@
+#!/bin/sh
+exec test/playback.py test/playback/whole_address.js
