@@ -28,7 +28,7 @@ The address keeps your place, so a face can be shared or reloaded. It holds the 
 
 - **It follows** every change to them within a second, even while the smith works or the sieve moves. One that's just been opened stays as it is until something changes or you pour. Then any unknown parts go.
 - **Opening it** goes straight to that blow with the sieve set, as if you had dragged the strip there. So the gong is cold from blow 1 on, and the latest blows flash for a moment. The smith is resting, time isn't frozen and the sound is off. The zoom, a picked fleck and a chosen overtone aren't kept.
-- **Each part is judged alone,** in any order. A bad gong number gives gong 7. A blow that isn't a whole number from 0 to 364 counts as 0, and so does a sieve that isn't one from 0 to 100. Leading zeros are fine, unknown parts are ignored, and of a part that's repeated the first counts.
+- **Each part is judged alone,** in any order. A bad gong number gives gong 7. A blow that isn't a whole number from 0 to 364 counts as 0, and so does a sieve that isn't one from 0 to 100. Leading zeros are fine, unknown parts are ignored, and of a part that's repeated the first counts. A user name and a password before the host make no difference.
 - **Your own blows aren't in it.** At or after the first of yours on the strip, it gives the blow just before that one. The hint under the gong number says so while the strip holds one, unless it has to say that what you've typed there is no gong's number.
 
 Four rules always hold. Whatever you've struck, the address opens the picture that its blow has on your own strip. An old link, with only a gong's number, opens as it always did. No address breaks the page. And using the page adds nothing to the browser's history, so one press of Back leaves it.
@@ -84,14 +84,14 @@ The proofs share three gaps:
 **The address keeps your place, and no address breaks the page.**
 - Proved: whatever text is given for the gong, the blow and the sieve, reading it never crashes. Each gives its own number if that's in range, and otherwise gong 7, blow 0 or an open sieve. So an old link is read as its gong, at blow 0 with the sieve open. Any gong, any sieve and any blow up to 364 are read back from their digits.
 - Only tested: splitting an address into those parts, seven mangled ones included, that the page opens there just as a drag would leave it, how the address is spelled, and that it follows within a second.
-- No proof covers the rest of an address. Today one with a user name before the host gives a blank page (see REVIEWS.md).
+- Only tested: the rest of an address. test/whole_address.sh opens eight in Chromium, with various user names, passwords, paths and fragments.
 
 **A press that's meant to stop the smith never pours a gong or starts him over.**
 - Only tested: both buttons, by a mouse, a finger, the space bar and Enter, pressed in time, across the last blow and at each end of the half second after it.
 
 **Using the page adds nothing to the browser's history.**
-- Checked by the compiler: the page never asks Stet's router to add to the history. That leaves out links and direct calls to the browser's history, and the page has neither.
-- Only tested: that Back then leaves the page. test/address.sh counts Chromium's history after a fast drag and a pour.
+- Checked by the compiler: only the two functions that read and write the address use the browser's address or history. That leaves out links, and the page has none.
+- Only tested: that those two add nothing, and that Back then leaves the page. test/address.sh counts Chromium's history after a fast drag and a pour.
 
 **No fleck is gained or lost.**
 - Proved: there are 100,000 flecks at every blow, each with the home that it was poured at. In every frame, the counts of kept and sieved flecks add up to 100,000.
@@ -150,4 +150,4 @@ The proofs share three gaps:
 - site/src/picture/ turns that into pixels. easel.stet, and what it calls, runs as Wasm.
 - site/src/ has the page. forge.stet holds its state, and each panel has a file and page tests. address.stet keeps the address, by the rules in place.stet. timing.tests has the plain model of the beats.
 
-The page uses Stet's look, icons, dialog and extra/gestures, and the zoom rules and buttons of extra/zoomable. It leaves out the `Zoomable` view, which enlarges a finished picture, since the flecks have to be painted again at each scale. It also leaves out extra/data_table, since the overtones are seven toggle buttons, with nothing to sort or filter.
+The page uses Stet's look, icons, dialog and extra/gestures, and the zoom rules and buttons of extra/zoomable. It leaves out the `Zoomable` view, which enlarges a finished picture, since the flecks have to be painted again at each scale. It also leaves out extra/data_table, since the overtones are seven toggle buttons, with nothing to sort or filter, and Stet's router, which can't start at an address that has a user name.

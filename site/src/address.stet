@@ -1,5 +1,8 @@
 // The page's address, which keeps the visitor's place.
-import router
+//
+// No file may import Stet's router. It starts by writing the address back without its user name,
+// which a browser refuses, and the page stays blank. A link that's only a query keeps the name.
+import browser
 import ./forge
 import ./place { Place }
 import ./sifting
@@ -12,12 +15,13 @@ live wanted = Place { seed: forge.seed, blow: forge.last_untouched, sieve: sifti
 var kept = read()
 
 pub fn read() -> Place {
-  Place.read(router.query("gong"), router.query("blow"), router.query("sieve"))
+  query = URLSearchParams(window.location.search)
+  Place.read(query.get("gong"), query.get("blow"), query.get("sieve"))
 }
 
 pub fn write() {
   @kept = @wanted
-  router.replace(@kept.link())
+  window.history.replace_state(none, "", @kept.link())
 }
 
 task follow_the_place {

@@ -1,6 +1,6 @@
-import router
 import site
 import ./about { About }
+import ./address
 import ./foundry { Foundry }
 import ./inspector { Inspector }
 import ./layers { Layers }
@@ -14,9 +14,8 @@ const config = site.Config { base: "./", wasm: ["site/src/picture/easel"] }
 
 with Speaker = BrowserSpeaker {}
 
-// Using the page adds nothing to the browser's history.
-claim never uses Nav except [router.replace]
-claim never uses router.step
+// Using the page adds nothing to the browser's history. Only these two go near it.
+claim never uses Nav except [address.read, address.write]
 
 view Page() {
   <main class="dark" on.keydown.escape={inspector.let_go()}>
