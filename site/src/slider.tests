@@ -58,3 +58,83 @@ test "sideways, a swipe from the sieve only scrolls the controls" {
   tab.focus("Sieve")
   expect swipe(tab, "Sieve") > 100.0 and tab.value("Sieve") == "67"
 }
+
+// Straight, slanting, on the very diagonal, after a sideways wobble, and turning sideways later.
+const swipes: List<List<(F64, F64)>> = [
+  [(0.0, -90.0)],
+  [(0.0, 60.0)],
+  [(50.0, -90.0)],
+  [(80.0, -80.0)],
+  [(12.0, 0.0), (12.0, -90.0)],
+  [(0.0, -40.0), (120.0, -40.0)],
+]
+
+test "no swipe that scrolls changes the page for a moment, from any slider in any layout" {
+  set_time_limit(240s)
+  (width, height) = each((390, 740), (800, 390), (1_024, 600))
+  tab = open_touch_screen(width, height)
+  sliders = ["Blow", "Sieve"]
+  expect tab.count(css("input[type=range]")) == sliders.size
+
+  // Even going back to the same blow would show in the counts, now that the gong has rung.
+  wait(1s)
+  tab.click("Freeze")
+  wait(1s)
+  for slider in sliders {
+    frozen = tab.screen()
+    for path in swipes {
+      tab.hover(slider)
+      touch(tab, slider, path)
+      wait(500ms)
+      expect tab.screen() == frozen
+      tab.finger_up()
+      wait(500ms)
+      expect tab.screen() == frozen
+    }
+
+    tab.press_in(slider, "right")
+    wait(1s)
+  }
+
+  expect tab.value("Blow") == "301" and tab.value("Sieve") == "68"
+}
+
+test "a swipe stops neither the smith nor a sieve that's sliding, and a tap stops each" {
+  set_time_limit(120s)
+  is_tap = each(false, true)
+  tab = open_touch_screen(390, 740)
+  tab.type("Sieve", "0")
+  tab.click("Sieve out the trembling")
+  tab.click("Hammer")
+  for slider in ["Blow", "Sieve"] {
+    tab.hover(slider)
+    _ = swipe(tab, slider, if is_tap { [] } else { swipes[0] })
+  }
+
+  wait(4s)
+  expect (tab.value("Blow"), tab.value("Sieve"))
+    == if is_tap { ("69", "19") } else { ("341", "67") }
+}
+
+test "a sideways drag follows the finger as it would a mouse, and leaves Freeze on" {
+  set_time_limit(120s)
+  tab = open_touch_screen(390, 740)
+  tab.click("Freeze")
+  for slider in ["Blow", "Sieve"] {
+    for across in [-30.0, 18.0, 150.0] {
+      tab.hover(slider)
+      box = tab.bounding_box(slider)
+      tab.point_at(slider, box.width / 5.0 + across, box.height / 2.0)
+      tab.pointer_down()
+      by_mouse = tab.value(slider)
+      tab.pointer_up()
+      tab.type(slider, "100")
+      touch(tab, slider, [(across, 4.0)])
+      expect tab.value(slider) == by_mouse
+      tab.finger_up()
+      expect tab.value(slider) == by_mouse
+    }
+  }
+
+  expect tab.attribute("Freeze", "aria-pressed") == "true"
+}
