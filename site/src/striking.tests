@@ -89,6 +89,7 @@ test "the smith calms a face that's been woken, and leaves the same flecks holdi
   wait(100ms)
   expect count(tab) == "Blow 385 of 385" and tab.is_visible("Every overtone is in tune")
   expect counts(tab)[0] == 71_534
+  wait(520ms)  // A sooner press is taken for one to stop him.
   tab.click("Hammer")
   expect count(tab) == "Blow 1 of 385"
 }
