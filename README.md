@@ -16,6 +16,7 @@ The gold button leads you through, and then pours another gong with the sieve op
 
 - **Sieve** chooses how still a fleck has to be to stay in the mask.
 - **Drag the strip** to any blow. Its bars show how sour the gong still is. **Hammer** plays the blows, and **Freeze** stops time.
+- **A swipe that scrolls** leaves the strip, the sieve, Freeze and the smith alone. So a finger moves a slider only once it lifts, or has gone 16 pixels sideways.
 - **Stop the smith** with Rest or "Stay the smith's hand". A press that begins while he works only stops him, as you let go, and does nothing if he has finished by then. Nor does one that begins within half a second after his last blow. The gold button still sieves whenever it offers to, and holding Enter on either button counts as one press.
 - **Choose an overtone** to see its layer alone, or the rest of the face without it.
 - **Click the gong** to zoom to one fleck and light up its blows. A move of under 0.05 mm reads "less than 0.1 mm". Escape lets the fleck go. The wheel, a pinch, `+` and `-` zoom, a drag or the arrows pan, and Enter picks the fleck in the middle.
@@ -140,6 +141,9 @@ The proofs share three gaps:
 
 **You can strike on a phone.** At 390 by 740 and at 800 by 390, the gong, the strip, its line and your two buttons show without scrolling. "Hear it ring" comes below them.
 - Only tested: those two sizes, with a touch screen, in the same fonts.
+
+**A swipe that scrolls changes nothing.**
+- Only tested: six shapes of swipe from each slider, in three layouts, with Chromium's emulated touch screen.
 
 **A slider's focus ring shows whole,** wherever its handle is.
 - Only tested: test/focus_ring.sh takes pictures of the strip and the sieve, at both ends and between, in five windows.

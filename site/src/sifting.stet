@@ -2,6 +2,7 @@
 import ./address
 import ./bronze/flecks { fleck_count }
 import ./bronze/sieve { Sieve, Tally }
+import ./slider { Slider }
 
 // The mask is at its best about here.
 const revealing: Sieve = 67
@@ -24,10 +25,22 @@ pub action sift() {
   }
 }
 
+fn slide_by_hand(to: Sieve) {
+  sift.stop()
+  @setting = to
+}
+
 pub view SieveControl() {
   <section class="sieve">
     <h2><label for="sieve">"Sieve"</label></h2>
-    <input id="sieve" type="range" min="0" max="100" value={edit @setting} on.input={sift.stop()}/>
+    <Slider
+      id="sieve"
+      class="mesh"
+      min="0"
+      max="100"
+      position={@setting}
+      on.slide={slide_by_hand(value)}
+    />
     <dl class="tally">
       <div><dt>"hold on"</dt><dd>{@counted.kept.with_commas()}</dd></div>
       <div><dt>"sieved out"</dt><dd>{@counted.sieved.with_commas()}</dd></div>

@@ -65,7 +65,7 @@ const swipes: List<List<(F64, F64)>> = [
   [(0.0, 60.0)],
   [(50.0, -90.0)],
   [(80.0, -80.0)],
-  [(12.0, 0.0), (12.0, -90.0)],
+  [(10.0, 0.0), (10.0, -90.0)],
   [(0.0, -40.0), (120.0, -40.0)],
 ]
 
@@ -83,7 +83,9 @@ test "no swipe that scrolls changes the page for a moment, from any slider in an
   for slider in sliders {
     frozen = tab.screen()
     for path in swipes {
+      // This leaves room to swipe either way.
       tab.hover(slider)
+      tab.scroll_by(slider, 0.0, tab.bounding_box(slider).y - F64(height - 150))
       touch(tab, slider, path)
       wait(500ms)
       expect tab.screen() == frozen

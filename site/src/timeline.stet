@@ -3,6 +3,7 @@ import icons { Icon }
 import ./bronze/blow { Blow }
 import ./forge
 import ./inspector
+import ./slider { Slider }
 import ./stopping { StopButton }
 import ./striking { Striking }
 import ./wording { beat_in_words }
@@ -78,14 +79,14 @@ pub view Timeline() {
           <line class="lit" x1={number} x2={number} y1="0" y2={strip_height}/>
         }
       </svg>
-      <input
-        type="range"
+      <Slider
+        class="blow"
         aria-label="Blow"
         min="0"
         max={forge.blow_count}
-        value={forge.struck}
-        on.input={forge.go_to(value)}
-        on.pointerdown={forge.stop_the_smith()}
+        position={forge.struck}
+        on.slide={forge.go_to(value)}
+        on.grab={forge.stop_the_smith()}
       />
     </div>
     <Striking/>
