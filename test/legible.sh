@@ -1,0 +1,2 @@
+#!/bin/sh
+exec test/playback.py test/playback/legible.js
