@@ -69,6 +69,20 @@ async function look() {
   await pickMiddle(1920, 1080, 44);
   await press("Enter");
   if (written.length !== 12 || !written.includes("365")) faults.add(`Gong 44 has ${written}.`);
+
+  // Blows beside the fleck give it a long trail, and more numbers than are drawn.
+  await pickMiddle(390, 740, 311);
+  await press("-", 5);
+  await press("ArrowLeft", 2);
+  await press("Enter", 45);
+  await press("ArrowRight", 2);
+  if (written.length !== 40) faults.add(`Gong 311 has ${written}.`);
+  for (const blow of [409, 380, 0]) {
+    await type(".strip input", blow);
+    await press("+", 10);
+    await press("-", 10);
+  }
+
   return [...faults].join("\n") || "ok";
 }
 

@@ -89,6 +89,10 @@ pub fn Marks.draw(self, pen: CanvasRenderingContext2D, camera: Camera, density: 
     @heat > 0.0 or @flashes.any(flash => identical(at, flash.blow.at.point()))
   }
 
+  // Nothing is drawn over a number. Every other shape is one of these two.
+  claim before circle(_, _, _) { draw_number never called }
+  claim before trace_path(_, _, _) { draw_number never called }
+
   pen.save()
   pen.scale(density, density)
   if @heat > 0.0 {
