@@ -128,7 +128,9 @@ The proofs share three gaps:
 - Proved: its trail starts where it was poured, and has each place where a blow has left it so far. That whole trail is drawn, and no other.
 - Only tested: that a blow moves the flecks inside its dent, and how far. The proofs would hold if it moved none.
 - Only tested: that a click picks the paper that shows under the pointer, or in a gap a fleck beside it, that its trail is in order and has no other stops, the list in the panel and on the strip, and each ring, ray, stop and number's lozenge of one fleck, which are read off the canvas.
-- Only tested: that every number is on the stage, and clear of the others and of the zoom buttons, for up to 40 numbers on a stage of 290 pixels or more. One that has no room on its ray goes to the nearest clear place, so they gather at the edge if you pan away. Today the fleck itself can hide the number of a blow that lands on it (see REVIEWS.md).
+- Only tested: that every number is on the stage, and clear of the others and of the zoom buttons, for up to 40 numbers on a stage of 290 pixels or more. One that has no room on its ray goes to the nearest clear place, so they gather at the edge if you pan away.
+- Only tested: that the numbers keep off the fleck, its ring and its trail, on a stage of 600 pixels or more. Where there's no room, a number lies over them.
+- Proved: the numbers are drawn after the fleck, its trail, the dents, the flashes and the chalk ring. That their pixels then stay as they were written is only tested, by test/legible.sh, from the widest zoom to the closest.
 - Only tested: that the digits on the canvas are the panel's. test/numbers.sh reads one fleck's as they're written.
 - Checked only by eye: that the digits are legible, and sit on their lozenges.
 

@@ -154,7 +154,8 @@ test "the canvas has a ray and a ring for each blow that moves the fleck, faint 
   // Each number is on a lozenge, which is verdigris once its blow has landed.
   numbered = nearby.filter(near => near.1 != :missing)
   dents = numbered.map(near => near.0.at.point())
-  for index, (x, y) in place_labels(close_up_on(tab, fleck), fleck, dents) {
+  trail = [0, 5, 95, 96].map(blow => hammered(home, blows[..blow]).point())
+  for index, (x, y) in place_labels(close_up_on(tab, fleck), fleck, trail, dents) {
     color = tab.color_at(css("#gong"), x, y - 7.0)
     expect if numbered[index].1 == :bright { color == verdigris } else { color.g < 30 }
   }

@@ -1,6 +1,7 @@
 // Where the numbers of a fleck's blows go on the stage.
 import ../bronze/point { Point }
 import ./camera { Camera, Pixel }
+import ./paper { fleck_reach }
 
 // The room that a number takes, with a gap round it.
 const width = 32
@@ -10,16 +11,37 @@ const height = 20
 const buttons_width = 112.0
 const buttons_height = 40.0
 
+// The ring round the picked fleck, and the dot at each stop of its trail, in pixels.
+pub fn ring_radius(camera: Camera) -> F64 { fleck_reach * camera.radius + 6.0 }
+pub fn stop_radius(camera: Camera) -> F64 { 0.0003 * camera.radius }
+
+// All that's within `margin` of the box between two corners.
+data Patch { from: Pixel, to: Pixel, margin: F64 }
+
 // Returns the middle of each dent's number.
-pub fn place_labels(camera: Camera, fleck: Point, dents: [Point]) -> List<Pixel> {
-  var taken: List<Pixel> = [camera.pixel_of(fleck)]
-  for dent in dents { taken.push(label_place(camera, dent, fleck, taken)) }
+pub fn place_labels(camera: Camera, fleck: Point, trail: [Point], dents: [Point]) -> List<Pixel> {
+  middle = camera.pixel_of(fleck)
+  var patches: List<Patch> = [Patch { from: middle, to: middle, margin: ring_radius(camera) }]
+  for leg in 1..trail.size {
+    (from, to) = (camera.pixel_of(trail[leg - 1]), camera.pixel_of(trail[leg]))
+    patches.push(Patch { from, to, margin: stop_radius(camera) })
+  }
+
+  var taken: List<Pixel> = [middle]
+  for dent in dents { taken.push(label_place(camera, dent, fleck, taken, patches)) }
   taken[1..]
 }
 
 // A number goes where its blow landed, but slides in along the ray to stay in sight and to keep off
-// the others. If the ray has no room, it goes beside it.
-fn label_place(camera: Camera, dent: Point, fleck: Point, taken: [Pixel]) -> Pixel {
+// the others, the fleck and its trail. If the ray has no room, it goes beside it. On a crowded
+// stage it covers the fleck or the trail sooner than another number.
+fn label_place(
+  camera: Camera,
+  dent: Point,
+  fleck: Point,
+  taken: [Pixel],
+  patches: [Patch],
+) -> Pixel {
   (x, y) = camera.pixel_of(fleck)
   (far_x, far_y) = camera.pixel_of(dent)
   furthest = min(1.0, 0.44 * F64(min(camera.width, camera.height)) / (far_x - x).hypot(far_y - y))
@@ -28,19 +50,21 @@ fn label_place(camera: Camera, dent: Point, fleck: Point, taken: [Pixel]) -> Pix
     (x + (far_x - x) * share, y + (far_y - y) * share)
   })
 
-  on_ray = places.first_where(place => is_clear(camera, place, taken))
-  on_ray else nearest_clear(camera, places[0], taken)
+  places.first_where(place => is_clear(camera, place, taken, patches))
+    else nearest_clear(camera, places[0], taken, patches)
+    else nearest_clear(camera, places[0], taken, [])
+    else places[0]
 }
 
-// Returns `wanted` if the whole stage is full.
-fn nearest_clear(camera: Camera, wanted: Pixel, taken: [Pixel]) -> Pixel {
-  var nearest = wanted, least = F64.infinity()
+fn nearest_clear(camera: Camera, wanted: Pixel, taken: [Pixel], patches: [Patch]) -> Pixel? {
+  var nearest: Pixel? = none, least = F64.infinity()
   for row in 0..camera.height / height {
     for column in 0..camera.width / width {
       place = (F64(column * width + width / 2), F64(row * height + height / 2))
       distance = (place.0 - wanted.0).hypot(place.1 - wanted.1)
-      if distance < least and is_clear(camera, place, taken) {
-        (nearest, least) = (place, distance)
+      if distance < least and is_clear(camera, place, taken, patches) {
+        nearest = place
+        least = distance
       }
     }
   }
@@ -48,14 +72,24 @@ fn nearest_clear(camera: Camera, wanted: Pixel, taken: [Pixel]) -> Pixel {
   nearest
 }
 
-fn is_clear(camera: Camera, place: Pixel, taken: [Pixel]) -> Bool {
+fn is_clear(camera: Camera, place: Pixel, taken: [Pixel], patches: [Patch]) -> Bool {
   (left, top) = (place.0 - F64(width / 2), place.1 - F64(height / 2))
   (right, bottom) = (F64(camera.width - width) - left, F64(camera.height - height) - top)
   min(min(left, right), min(top, bottom)) >= 0.0
     and (right >= buttons_width or bottom >= buttons_height)
     and taken.all(other => are_apart(place, other))
+    and patches.all(patch => is_off(place, patch))
 }
 
 fn are_apart(a: Pixel, b: Pixel) -> Bool {
   (a.0 - b.0).abs() >= F64(width) or (a.1 - b.1).abs() >= F64(height)
 }
+
+fn is_off(place: Pixel, patch: Patch) -> Bool {
+  across = gap(place.0, patch.from.0, patch.to.0) - F64(width / 2)
+  down = gap(place.1, patch.from.1, patch.to.1) - F64(height / 2)
+  max(across, 0.0).hypot(max(down, 0.0)) > patch.margin
+}
+
+// How far `at` lies outside the span between two ends.
+fn gap(at: F64, from: F64, to: F64) -> F64 { max(min(from, to) - at, at - max(from, to)) }

@@ -5,13 +5,13 @@ fn overlap(a: Pixel, b: Pixel) -> Bool { (a.0 - b.0).abs() < 30.0 and (a.1 - b.1
 
 test "a number stays on the stage when the hammer moves its fleck off the middle" {
   close_up = Camera { width: 700, height: 700, middle_x: 350.0, middle_y: 350.0, radius: 10_000.0 }
-  places = place_labels(close_up, Point { x: 0.0, y: 0.008 }, [Point { x: 0.0, y: 0.1 }])
+  places = place_labels(close_up, Point { x: 0.0, y: 0.008 }, [], [Point { x: 0.0, y: 0.1 }])
   expect places[0].0 == 350.0 and 9.0 <= places[0].1 < 270.0
 }
 
 test "two blows that landed close together both have a number to read on a phone" {
   phone = Camera { width: 360, height: 330, middle_x: 180.0, middle_y: 165.0, radius: 400.0 }
-  places = place_labels(phone, middle, [Point { x: 0.1, y: 0.0 }, Point { x: 0.11, y: 0.01 }])
+  places = place_labels(phone, middle, [], [Point { x: 0.1, y: 0.0 }, Point { x: 0.11, y: 0.01 }])
   expect not overlap(places[0], places[1])
 }
 
@@ -31,8 +31,18 @@ fn camera_for(width: Side, height: Side, scale: Scale, across: Int, down: Int) -
   }
 }
 
-fn expect_readable(camera: Camera, dents: [Point]) {
-  places = place_labels(camera, middle, dents)
+// A trail that ends in the middle. No blow moves a fleck further than these legs do.
+fn trail_of(legs: [(Percent, Percent)]) -> List<Point> {
+  var trail: List<Point> = [middle]
+  for (x, y) in legs {
+    trail.insert(0, trail[0].plus(Point { x: F64(x) / 25_000.0, y: F64(y) / 25_000.0 }))
+  }
+
+  trail
+}
+
+fn expect_readable(camera: Camera, trail: [Point], dents: [Point]) {
+  places = place_labels(camera, middle, trail, dents)
   expect places.size == dents.size
   for index, place in places {
     (to_right, to_bottom) = (F64(camera.width) - place.0, F64(camera.height) - place.1)
@@ -49,15 +59,51 @@ test "every number can be read, on any stage and wherever the fleck is" (
   scale: Scale,
   across: Percent,
   down: Percent,
+  legs: Dents,
   dents: Dents,
 ) {
   points = dents.map(((x, y)) => Point { x: F64(x) / 500.0, y: F64(y) / 500.0 })
-  expect_readable(camera_for(width, height, scale, across, down), points)
+  expect_readable(camera_for(width, height, scale, across, down), trail_of(legs), points)
 }
 
 test "forty numbers can be read on the smallest phone" {
   dents = List.filled_by(40, index => Point.polar(0.005 * F64(index), 2.4 * F64(index)))
-  expect_readable(camera_for(320, 290, each(1, 3, 32), 0, 0), dents)
+  expect_readable(camera_for(320, 290, each(1, 3, 32), 0, 0), [middle], dents)
+}
+
+test "forty numbers can be read even if the trail leaves no room" {
+  trail = List.filled_by(60, index => Point.polar(0.03, 2.4 * F64(index)))
+  expect_readable(camera_for(290, 290, 40, 0, 0), trail, List.filled(40, middle))
+}
+
+// How far a pixel is from the lozenge's box.
+fn distance_from(place: Pixel, pixel: Pixel) -> F64 {
+  (x, y) =
+    (pixel.0.clamp(place.0 - 15.0, place.0 + 15.0), pixel.1.clamp(place.1 - 9.0, place.1 + 9.0))
+  (pixel.0 - x).hypot(pixel.1 - y)
+}
+
+type RoomySide = Int where 600 <= it <= 1_500
+
+test "where there's room, the numbers of blows that land on a fleck keep off it and its trail" (
+  width: RoomySide,
+  height: RoomySide,
+  scale: Scale,
+  legs: Dents,
+  dents: Dents,
+) {
+  (camera, trail) = (camera_for(width, height, scale, 0, 0), trail_of(legs))
+  points = dents.map(((x, y)) => Point { x: F64(x) / 10_000.0, y: F64(y) / 10_000.0 })
+  for place in place_labels(camera, middle, trail, points) {
+    expect distance_from(place, camera.pixel_of(middle)) > 0.006 * camera.radius + 6.0
+    for leg in 1..trail.size {
+      (from, to) = (camera.pixel_of(trail[leg - 1]), camera.pixel_of(trail[leg]))
+      for share in [0.0, 0.25, 0.5, 0.75, 1.0] {
+        pixel = (from.0 + share * (to.0 - from.0), from.1 + share * (to.1 - from.1))
+        expect distance_from(place, pixel) > 0.0003 * camera.radius
+      }
+    }
+  }
 }
 
 test "a number that has room is on its own ray" (
@@ -68,7 +114,7 @@ test "a number that has room is on its own ray" (
   angle: u8,
 ) {
   camera = camera_for(width, height, 32, across / 8, down / 8)
-  place = place_labels(camera, middle, [Point.polar(0.1, F64(angle))])[0]
+  place = place_labels(camera, middle, [], [Point.polar(0.1, F64(angle))])[0]
   point = camera.point_at(place.0, place.1)
   expect point.distance_to(Point.polar(point.radius(), F64(angle))) < 1e-9
 }

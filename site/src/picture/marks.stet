@@ -7,8 +7,8 @@ import ../bronze/instant { Instant }
 import ../bronze/point { Point, Spot, to_radii }
 import ../bronze/tuning { ms_per_blow }
 import ./camera { Camera, Pixel }
-import ./labels { place_labels }
-import ./paper { corners, fleck_reach }
+import ./labels { place_labels, ring_radius, stop_radius }
+import ./paper { corners }
 
 const flash_ms = 400
 
@@ -89,6 +89,8 @@ pub fn Marks.draw(self, pen: CanvasRenderingContext2D, camera: Camera, density: 
     @heat > 0.0 or @flashes.any(flash => identical(at, flash.blow.at.point()))
   }
 
+  claim if @spotlight is not none { Spotlight.draw called and Spotlight.draw_numbers called }
+
   // Nothing is drawn over a number. Every other shape is one of these two.
   claim before circle(_, _, _) { draw_number never called }
   claim before trace_path(_, _, _) { draw_number never called }
@@ -107,6 +109,7 @@ pub fn Marks.draw(self, pen: CanvasRenderingContext2D, camera: Camera, density: 
 
   if @spotlight is some(spotlight) { spotlight.draw(pen, camera) }
   if @chalk is some(place) { draw_chalk(pen, camera.pixel_of(place.point())) }
+  if @spotlight is some(spotlight) { spotlight.draw_numbers(pen, camera) }
   pen.restore()
 }
 
@@ -143,14 +146,36 @@ fn glow(
 }
 
 fn Spotlight.draw(self, pen: CanvasRenderingContext2D, camera: Camera) {
-  spec first_forty = @blows[..min(@blows.size, 40)]
   claim every lit in @blows { draw_dent(lit: lit, fleck: @at) called }
-  claim every lit in first_forty { draw_number(lit: lit) called }
   claim before draw_dent(_, _, lit, _) { @blows.has(lit) }
 
+  // The whole trail is drawn, and no other.
+  claim draw_trail.calls.size == 1
+  claim before draw_trail(_, _, trail) { identical(trail, @trail) }
+
+  pen.fill_style = night(0.18)
+  pen.fill_rect(0, 0, camera.width, camera.height)
+  for lit in @blows { draw_dent(pen, camera, lit, @at) }
+
+  trace_path(pen, camera, corners(@cut).map(corner => corner.plus(@at)))
+  pen.fill_style = verdigris(1.0)
+  pen.fill()
+
+  pen.stroke_style = "white"
+  circle(pen, camera.pixel_of(@at), ring_radius(camera))
+  pen.stroke()
+  draw_trail(pen, camera, @trail)
+}
+
+fn Spotlight.draw_numbers(self, pen: CanvasRenderingContext2D, camera: Camera) {
+  spec first_forty = @blows[..min(@blows.size, 40)]
+  claim every lit in first_forty { draw_number(lit: lit) called }
+
   // Each number goes in the place that was found for its own dent.
-  claim before place_labels(_, fleck, dents) {
-    identical(fleck, @at) and identical(dents, first_forty.map(lit => lit.blow.at.point()))
+  claim before place_labels(_, fleck, trail, dents) {
+    identical(fleck, @at)
+      and identical(trail, @trail)
+      and identical(dents, first_forty.map(lit => lit.blow.at.point()))
   }
 
   claim before draw_number(_, place, lit) {
@@ -161,25 +186,9 @@ fn Spotlight.draw(self, pen: CanvasRenderingContext2D, camera: Camera) {
     }
   }
 
-  // The whole trail is drawn, and no other.
-  claim draw_trail.calls.size == 1
-  claim before draw_trail(_, _, trail) { identical(trail, @trail) }
-
-  pen.fill_style = night(0.18)
-  pen.fill_rect(0, 0, camera.width, camera.height)
-  for lit in @blows { draw_dent(pen, camera, lit, @at) }
   numbered = @blows[..min(@blows.size, most_numbers)]
-  places = place_labels(camera, @at, numbered.map(lit => lit.blow.at.point()))
+  places = place_labels(camera, @at, @trail, numbered.map(lit => lit.blow.at.point()))
   for index, lit in numbered { draw_number(pen, places[index], lit) }
-
-  trace_path(pen, camera, corners(@cut).map(corner => corner.plus(@at)))
-  pen.fill_style = verdigris(1.0)
-  pen.fill()
-
-  pen.stroke_style = "white"
-  circle(pen, camera.pixel_of(@at), fleck_reach * camera.radius + 6.0)
-  pen.stroke()
-  draw_trail(pen, camera, @trail)
 }
 
 fn draw_trail(pen: CanvasRenderingContext2D, camera: Camera, trail: [Point]) {
@@ -188,7 +197,7 @@ fn draw_trail(pen: CanvasRenderingContext2D, camera: Camera, trail: [Point]) {
   pen.stroke()
   pen.fill_style = "white"
   for stop in trail {
-    circle(pen, camera.pixel_of(stop), 0.0003 * camera.radius)
+    circle(pen, camera.pixel_of(stop), stop_radius(camera))
     pen.stroke()
     pen.fill()
   }
