@@ -48,6 +48,13 @@ While **Strike it yourself** is on, a click or a tap on the disc lands one blow 
 
 Two rules always hold. Your blow changes nothing before it. And however you strike, the last blow leaves the gong in tune and staring, with the same flecks holding on as when the smith works alone.
 
+## Limits
+
+- The sound needs HTTPS, or the visitor's own machine.
+- Bronze that's been spread past the poured rim can't be struck.
+- After a fragment is typed and Back is pressed, the address is stale until your place next changes.
+- If the browser's graphics restart, a still picture is blank until it changes.
+
 ## The bronze
 
 The gong has seven overtones, and each is two tones a hair apart. A tone's shape is a mixture of a disc's Bessel modes, tied together by flaws in the casting. A fleck's tremble is how far all the tones together swing the place where it was poured.
@@ -154,6 +161,6 @@ The proofs share three gaps:
 
 - site/src/bronze/ has the model and its claims, with no vars or views. Start with tuning.stet and tremble.stet, and strip.stet for your blows.
 - site/src/picture/ turns that into pixels. easel.stet, and what it calls, runs as Wasm.
-- site/src/ has the page. forge.stet holds its state, and each panel has a file and page tests. address.stet keeps the address, by the rules in place.stet. timing.tests has the plain model of the beats.
+- site/src/ has the page. forge.stet holds its state, and each panel has a file and page tests. address.stet keeps the address, by the rules in place.stet. slider.stet and stopping.stet decide what a touch or a press is meant for. timing.tests has the plain model of the beats.
 
 The page uses Stet's look, icons, dialog and extra/gestures, and the zoom rules and buttons of extra/zoomable. It leaves out the `Zoomable` view, which enlarges a finished picture, since the flecks have to be painted again at each scale. It also leaves out extra/data_table, since the overtones are seven toggle buttons, with nothing to sort or filter, and Stet's router, which can't start at an address that has a user name.
