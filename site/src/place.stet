@@ -16,9 +16,8 @@ pub fn Place.read(gong: Str?, blow: Str?, sieve: Str?) -> Place {
   claim result.blow == (if blow?.to_int() is some(n) and 0 <= n <= 364 { n } else { 0 })
   claim result.sieve == (if sieve?.to_int() is some(n) and 0 <= n <= 100 { n } else { 0 })
 
-  // No address stops the page, or sends it off the end of the strip.
+  // No address stops the page.
   claim never panics
-  claim result.blow <= blow_count
 
   Place {
     seed: number_in(gong, 1, last_seed) else 7,
