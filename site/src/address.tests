@@ -1,7 +1,9 @@
 import random
-import test_tabs { BrowserTab, TestColor, css, open_blank_tab, role, wait }
+import test_tabs { BrowserTab, TestColor, css, role, wait }
 import ./bronze/point { Point }
-import ./looking { color_of, counts, glimpse, open_gong, strike_middle, wait_for_a_frame }
+import ./looking {
+  color_of, counts, glimpse, load_page, open_gong, open_to_strike, strike_middle, wait_for_a_frame,
+}
 
 with test_tabs
 
@@ -18,18 +20,9 @@ fn expect_address_soon(tab: BrowserTab, query: Str) {
 // Only the pour's glow lights this place, which is just off the rim.
 fn is_glowing(tab: BrowserTab) -> Bool { color_of(tab, Point { x: 0.0, y: 1.04 }).r != 13 }
 
-// No time has passed in this tab, so it shows its first picture.
-fn open_first_picture(link: Str) -> BrowserTab {
-  tab = open_blank_tab()
-  tab.resize(1_000, 760)
-  tab.set_frame_rate(4)
-  tab.visit(link)
-  tab
-}
-
 test "the first picture at the last blow is the still face, and the next gong has only its number" {
   set_time_limit(120s)
-  tab = open_first_picture("/?gong=311&blow=364&sieve=67")
+  tab = load_page("/?gong=311&blow=364&sieve=67")
   expect_at(tab, 311, 364, 67)
   expect not is_glowing(tab) and counts(tab)[0] == 67_790
   expect tab.texts(role(:status))
@@ -44,7 +37,7 @@ test "an address opens just what dragging there shows, and rings on in the same 
   set_time_limit(120s)
   blow = each(0, 1, 200)
   [opened, dragged] = ["&blow={blow}&sieve=67", ""].map(rest => {
-    tab = open_first_picture("/?gong=44{rest}")
+    tab = load_page("/?gong=44{rest}")
     if rest.is_empty() {
       tab.type("Sieve", "67")
       tab.type("Blow", "{blow}")
@@ -194,18 +187,12 @@ test "a change that's undone at once, or made just before the tab is hidden, is 
 const usual_hint = "Every number hides a different face. The address keeps your place."
 const struck_hint = "Your own blows aren't kept. The address stops just before them."
 
-fn open_and_strike(link: Str) -> BrowserTab {
-  tab = open_gong(link)
-  tab.click("Strike it yourself")
-  strike_middle(tab)
-  tab
-}
-
 fn count_and_hint(tab: BrowserTab) -> List<Text> { tab.texts(css(".count, .foundry .hint")) }
 
 test "the address stops just before a visitor's blow, and a reload comes back there" {
   set_time_limit(120s)
-  tab = open_and_strike("/?gong=7&blow=200&sieve=67")
+  tab = open_to_strike("/?gong=7&blow=200&sieve=67")
+  strike_middle(tab)
   expect count_and_hint(tab) == ["Blow 201 of 281", struck_hint]
   expect_address_soon(tab, "gong=7&blow=200&sieve=67")
   for (shown, named) in [(281, 200), (100, 100), (281, 200)] {
@@ -222,7 +209,8 @@ test "the address stops just before a visitor's blow, and a reload comes back th
 
 test "the address stops before whichever of the visitor's blows is first, as they're taken back" {
   set_time_limit(120s)
-  tab = open_and_strike("/?gong=7&blow=200&sieve=67")
+  tab = open_to_strike("/?gong=7&blow=200&sieve=67")
+  strike_middle(tab)
   tab.type("Blow", "100")
   strike_middle(tab)
   expect count_and_hint(tab) == ["Blow 101 of 270", struck_hint]
@@ -238,7 +226,8 @@ test "the address stops before whichever of the visitor's blows is first, as the
 }
 
 test "a blow that's struck on the finished face leaves the address at that face" {
-  tab = open_and_strike("/?gong=7&blow=364&sieve=67")
+  tab = open_to_strike("/?gong=7&blow=364&sieve=67")
+  strike_middle(tab)
   expect count_and_hint(tab) == ["Blow 365 of 385", struck_hint]
   expect_address_soon(tab, "gong=7&blow=364&sieve=67")
   tab.reload()
@@ -247,7 +236,8 @@ test "a blow that's struck on the finished face leaves the address at that face"
 }
 
 test "a blow that's struck on the pour leaves no blow in the address, which follows the sieve" {
-  tab = open_and_strike("/?gong=7&sieve=67")
+  tab = open_to_strike("/?gong=7&sieve=67")
+  strike_middle(tab)
   expect count_and_hint(tab) == ["Blow 1 of 299", struck_hint]
   expect_address_soon(tab, "gong=7&sieve=67")
   tab.type("Sieve", "50")
@@ -271,7 +261,8 @@ test "whatever has been struck, the address opens the picture that its blow has 
   var rng = random.new(seed)
   var moves = List.filled_by(8, index => Move.all[index % Move.all.size])
   rng.shuffle(edit moves)
-  tab = open_and_strike("/?gong={seed}&blow={rng.between(200, 364)}&sieve=67")
+  tab = open_to_strike("/?gong={seed}&blow={rng.between(200, 364)}&sieve=67")
+  strike_middle(tab)
   tab.click("Freeze")
   var pictures = Map<Text, (List<TestColor>, List<Text>)>()
   for move in moves {

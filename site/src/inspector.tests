@@ -4,7 +4,7 @@ import ./bronze/casting { cast }
 import ./bronze/flecks { hammered }
 import ./bronze/point { Spot }
 import ./bronze/smith { plan_blows }
-import ./looking { color_of, open_gong, pixel_of, slide }
+import ./looking { click_at, color_of, open_gong, press_at, slide }
 import ./picture/camera { Camera, to_pixels }
 import ./picture/labels { place_labels }
 
@@ -12,12 +12,6 @@ with test_tabs
 
 const middle = Point { x: 0.0, y: 0.0 }
 const verdigris = TestColor { r: 111, g: 227, b: 200, a: 255 }
-
-fn press_at(tab: BrowserTab, point: Point) {
-  (x, y) = pixel_of(tab, point)
-  tab.point_at(css("#gong"), x, y)
-  tab.pointer_down()
-}
 
 fn heading(tab: BrowserTab) -> Text { tab.texts(css(".inspector h2"))[0] }
 
@@ -31,8 +25,7 @@ test "a click zooms to the fleck under it, and lights the blows whose dents it l
   tab.click("Freeze")
   slide(tab, "Blow", 100)
   clicked = Point { x: -0.5, y: 0.3 }
-  press_at(tab, clicked)
-  tab.pointer_up()
+  click_at(tab, clicked)
   wait(2s)
 
   (home, blows) = (chosen_home(tab), plan_blows(cast(3), 3))
@@ -88,8 +81,7 @@ test "close up, a click picks the paper that's on top" {
   for _ in 0..5 { tab.click("Zoom in") }
 
   // Fleck 5's middle is nearer, but fleck 15 covers it here.
-  press_at(tab, Point { x: 0.232, y: 0.125 })
-  tab.pointer_up()
+  click_at(tab, Point { x: 0.232, y: 0.125 })
   expect heading(tab) == "Fleck 15"
 }
 
@@ -128,8 +120,7 @@ test "the canvas has a ray and a ring for each blow that moves the fleck, faint 
   slide(tab, "Blow", 150)
 
   // Blows from both sides reach this place, odd and even, and no two of their rays overlap.
-  press_at(tab, Point { x: 0.02, y: 0.32 })
-  tab.pointer_up()
+  click_at(tab, Point { x: 0.02, y: 0.32 })
   wait(2s)
 
   (home, blows) = (chosen_home(tab), plan_blows(cast(3), 3))
@@ -204,8 +195,7 @@ test "a drag picks nothing, and nor does a click beside the gong" {
   press_at(tab, middle)
   tab.point_at(css("#gong"), 100.0, 300.0)
   tab.pointer_up()
-  press_at(tab, Point { x: 0.9, y: 0.9 })
-  tab.pointer_up()
+  click_at(tab, Point { x: 0.9, y: 0.9 })
   expect heading(tab) == "One fleck"
 }
 

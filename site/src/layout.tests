@@ -1,18 +1,11 @@
 // Where the page's parts lie in windows of different shapes.
-import test_tabs { BoundingBox, BrowserTab, css, open_blank_tab, wait }
-import ./looking { chalk_places, is_ringed, pixel_of }
+import test_tabs { BoundingBox, BrowserTab, css, wait }
+import ./looking { Device, chalk_places, is_ringed, load_page, pixel_of }
 
 with test_tabs
 
 // A touch screen has taller buttons.
-fn open_window(width: Int, height: Int, has_touch: Bool) -> BrowserTab {
-  tab = open_blank_tab()
-  if has_touch { tab.add_touch_screen() }
-  tab.resize(width, height)
-  tab.set_frame_rate(1)
-  tab.visit("/")
-  tab
-}
+const phone = Device { width: 800, height: 390, frame_rate: 1, has_touch: true }
 
 fn is_in_window(box: BoundingBox, width: Int, height: Int) -> Bool {
   min(box.x, box.y) >= 0.0 and box.x + box.width <= F64(width) and box.y + box.height <= F64(height)
@@ -35,7 +28,7 @@ fn expect_ready_to_drag(tab: BrowserTab, width: Int, height: Int) {
 
 test "a phone that's held sideways shows a large gong, the gold button, Hammer and the strip" {
   (width, height) = each((800, 390), (640, 340), (960, 450))
-  expect_ready_to_drag(open_window(width, height, true), width, height)
+  expect_ready_to_drag(load_page("/", Device { ..phone, width, height }), width, height)
 }
 
 // Whether any of the zoom buttons lies over the gong, whose rim the hammer spreads a little.
@@ -50,7 +43,7 @@ fn is_gong_covered(tab: BrowserTab) -> Bool {
 
 test "those show at every sideways size, and no caption or count moves them under a finger" {
   set_time_limit(180s)
-  tab = open_window(800, 390, each(false, true))
+  tab = load_page("/", Device { ..phone, has_touch: each(false, true) })
   var first_seen = Map<(Int, Int), List<BoundingBox>>()
   chapters = [(0, 0), (0, 1), (20, 1), (95, 1), (67, 0), (67, 99), (67, 363), (67, 364)]
   for (sieve, blow) in chapters {
@@ -72,7 +65,7 @@ test "those show at every sideways size, and no caption or count moves them unde
 test "sideways, scrolling down reaches every other control, and the gong stays in sight" {
   set_time_limit(120s)
   (width, height) = each((800, 390), (640, 340), (640, 450), (960, 450))
-  tab = open_window(width, height, true)
+  tab = load_page("/", Device { ..phone, width, height })
   stage = tab.bounding_box(css("#gong"))
 
   // A click fails if anything covers its control.
@@ -90,7 +83,7 @@ test "sideways, scrolling down reaches every other control, and the gong stays i
 
 test "a desktop has the gong between its panels, and an upright phone has it above them" {
   (width, height) = each((1_280, 800), (961, 450), (390, 800), (390, 400))
-  tab = open_window(width, height, false)
+  tab = load_page("/", Device { width, height, frame_rate: 1 })
   [gold, stage, strip, layers] =
     tab.bounding_boxes(css(".primary, #gong, .strip, .layers")) else panic("there are four")
 
@@ -106,7 +99,7 @@ test "a desktop has the gong between its panels, and an upright phone has it abo
 test "on a phone, a tap in the ring lands one blow, in sight of its line and Take it back" {
   set_time_limit(120s)
   (width, height) = each((390, 740), (800, 390))
-  (tab, nose) = (open_window(width, height, true), chalk_places(7)[4])
+  (tab, nose) = (load_page("/", Device { ..phone, width, height }), chalk_places(7)[4])
   parts = css("#gong, .strip, .outcome, .arm button")
   unscrolled = tab.bounding_boxes(parts)
   tab.tap("Strike it yourself")

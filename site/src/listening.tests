@@ -113,7 +113,7 @@ test "the first blow knocks when the smith starts over, but not when you go back
 
 test "a visitor's blow knocks at half a swing, and the sound follows it there and back"
     with Speaker = FakeSpeaker {} {
-  tab = open_to_strike(7)
+  tab = open_to_strike("/?gong=7")
   tab.type("Blow", "364")
   tab.click("Hear it ring")
   strike_middle(tab)

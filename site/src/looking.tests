@@ -4,13 +4,33 @@ import ./bronze/casting { cast }
 import ./bronze/point { Point }
 import ./bronze/visitor { good_place }
 
-// Painting is slow in a test, so the window is small and has few frames.
-pub fn open_gong(address: Str = "/") -> BrowserTab {
+// Painting is slow in a test, so the usual window is small and has few frames.
+pub data Device {
+  width: Int = 1_000,
+  height: Int = 760,
+  frame_rate: Int = 4,
+  has_touch: Bool = false,
+}
+
+// No time has passed in this tab, so it shows its first picture.
+pub fn load_page(address: Str, device: Device = Device {}) -> BrowserTab {
   tab = open_blank_tab()
-  tab.resize(1_000, 760)
-  tab.set_frame_rate(4)
+  if device.has_touch { tab.add_touch_screen() }
+  tab.resize(device.width, device.height)
+  tab.set_frame_rate(device.frame_rate)
   tab.visit(address)
+  tab
+}
+
+pub fn open_gong(address: Str = "/", device: Device = Device {}) -> BrowserTab {
+  tab = load_page(address, device)
   wait_for_a_frame()
+  tab
+}
+
+pub fn open_to_strike(address: Str) -> BrowserTab {
+  tab = open_gong(address)
+  tab.click("Strike it yourself")
   tab
 }
 
@@ -51,17 +71,15 @@ pub fn slide(tab: BrowserTab, slider: Str, to: Int) {
   wait_for_a_frame()
 }
 
-pub fn click_at(tab: BrowserTab, point: Point) {
+pub fn press_at(tab: BrowserTab, point: Point) {
   (x, y) = pixel_of(tab, point)
   tab.point_at(css("#gong"), x, y)
   tab.pointer_down()
-  tab.pointer_up()
 }
 
-pub fn open_to_strike(seed: Int) -> BrowserTab {
-  tab = open_gong("/?gong={seed}")
-  tab.click("Strike it yourself")
-  tab
+pub fn click_at(tab: BrowserTab, point: Point) {
+  press_at(tab, point)
+  tab.pointer_up()
 }
 
 pub fn strike_middle(tab: BrowserTab) { tab.press_in(css("#gong"), "enter") }

@@ -1,16 +1,11 @@
 // A finger on the strip or the sieve, which may be there to scroll.
-import test_tabs { BrowserTab, css, open_blank_tab, wait }
+import test_tabs { BrowserTab, css, wait }
+import ./looking { Device, load_page }
 
 with test_tabs
 
-fn open_touch_screen(width: Int, height: Int) -> BrowserTab {
-  tab = open_blank_tab()
-  tab.add_touch_screen()
-  tab.resize(width, height)
-  tab.set_frame_rate(2)
-  tab.visit("/?gong=7&blow=300&sieve=67")
-  tab
-}
+const link = "/?gong=7&blow=300&sieve=67"
+const phone = Device { width: 390, height: 740, frame_rate: 2, has_touch: true }
 
 // Puts a finger a fifth of the way along, and moves it to each of these offsets from there.
 fn touch(tab: BrowserTab, slider: Str, path: [(F64, F64)]) {
@@ -32,7 +27,7 @@ fn scroll_to_top(tab: BrowserTab) { tab.scroll_by(css(".primary"), 0.0, -2_000.0
 
 test "on a phone, a swipe from either slider only scrolls, and a tap or a drag moves the strip" {
   set_time_limit(120s)
-  tab = open_touch_screen(390, 740)
+  tab = load_page(link, phone)
   for slider in ["Blow", "Sieve"] {
     expect swipe(tab, slider) > 100.0
     expect tab.value("Blow") == "300" and tab.value("Sieve") == "67"
@@ -54,7 +49,7 @@ test "on a phone, a swipe from either slider only scrolls, and a tap or a drag m
 }
 
 test "sideways, a swipe from the sieve only scrolls the controls" {
-  tab = open_touch_screen(800, 390)
+  tab = load_page(link, Device { ..phone, width: 800, height: 390 })
   tab.focus("Sieve")
   expect swipe(tab, "Sieve") > 100.0 and tab.value("Sieve") == "67"
 }
@@ -72,7 +67,7 @@ const swipes: List<List<(F64, F64)>> = [
 test "no swipe that scrolls changes the page for a moment, from any slider in any layout" {
   set_time_limit(240s)
   (width, height) = each((390, 740), (800, 390), (1_024, 600))
-  tab = open_touch_screen(width, height)
+  tab = load_page(link, Device { ..phone, width, height })
   sliders = ["Blow", "Sieve"]
   expect tab.count(css("input[type=range]")) == sliders.size
 
@@ -104,7 +99,7 @@ test "no swipe that scrolls changes the page for a moment, from any slider in an
 test "a swipe stops neither the smith nor a sieve that's sliding, and a tap stops each" {
   set_time_limit(120s)
   is_tap = each(false, true)
-  tab = open_touch_screen(390, 740)
+  tab = load_page(link, phone)
   tab.type("Sieve", "0")
   tab.click("Sieve out the trembling")
   tab.click("Hammer")
@@ -120,7 +115,7 @@ test "a swipe stops neither the smith nor a sieve that's sliding, and a tap stop
 
 test "a sideways drag follows the finger as it would a mouse, and leaves Freeze on" {
   set_time_limit(120s)
-  tab = open_touch_screen(390, 740)
+  tab = load_page(link, phone)
   tab.click("Freeze")
   for slider in ["Blow", "Sieve"] {
     for across in [-30.0, 18.0, 150.0] {

@@ -155,7 +155,7 @@ test "wherever the sieve is called too fine, the counts do just what the caption
 }
 
 test "the captions stay true on a strip where the finished face has been woken" {
-  tab = open_to_strike(7)
+  tab = open_to_strike("/?gong=7")
   tab.type("Sieve", "67")
   tab.type("Blow", "364")
   strike_middle(tab)
@@ -172,7 +172,7 @@ test "the captions stay true on a strip where the finished face has been woken" 
 }
 
 test "a lively face is never said to hardly move, however late the blow" {
-  tab = open_to_strike(311)
+  tab = open_to_strike("/?gong=311")
   tab.type("Sieve", "67")
   tab.type("Blow", "363")
   tab.click(css(".layer", showing: "Lids"))

@@ -15,7 +15,7 @@ fn expect_blow(tab: BrowserTab, blow: Int, last: Int, line: Str) {
 }
 
 test "a blow works on the sourest overtone, and can be taken back" {
-  tab = open_to_strike(7)
+  tab = open_to_strike("/?gong=7")
   tab.click("Freeze")
   var tones = tab.texts(css(".layer small"))
   strike_middle(tab)
@@ -48,7 +48,7 @@ fn thumbnail_reds(tab: BrowserTab) -> List<List<Int>> {
 
 test "a chosen overtone can be stilled alone, and woken again even while it's damped" {
   set_time_limit(120s)
-  tab = open_to_strike(7)
+  tab = open_to_strike("/?gong=7")
   tab.type("Sieve", "90")
   tab.click(css(".layer", showing: "Nose"))
   for slowed in ["0.499", "0.499", "0.358"] {
@@ -72,7 +72,7 @@ test "a chosen overtone can be stilled alone, and woken again even while it's da
 
 test "the smith calms a face that's been woken, and leaves the same flecks holding on" {
   set_time_limit(120s)
-  tab = open_to_strike(7)
+  tab = open_to_strike("/?gong=7")
   tab.type("Sieve", "67")
   slide(tab, "Blow", 364)
   expect counts(tab)[0] == 71_534
@@ -101,7 +101,7 @@ fn picture_at(tab: BrowserTab, blow: Int) -> (List<TestColor>, List<Int>) {
 
 test "a blow keeps the earlier pictures, and taking it back restores those that it replaced" {
   set_time_limit(120s)
-  tab = open_to_strike(7)
+  tab = open_to_strike("/?gong=7")
   tab.type("Sieve", "67")
   tab.click("Freeze")
   before = [100, 200].map(blow => picture_at(tab, blow))
@@ -123,7 +123,7 @@ test "a blow keeps the earlier pictures, and taking it back restores those that 
 }
 
 test "striking and taking back each stop the smith" {
-  tab = open_to_strike(7)
+  tab = open_to_strike("/?gong=7")
   tab.click("Hammer")
   strike_middle(tab)
   wait(500ms)
@@ -154,7 +154,7 @@ const tired = "Your arm is tired. Take a blow back."
 
 test "the strip holds 60 of the visitor's blows, and a pour forgets them" {
   set_time_limit(180s)
-  tab = open_to_strike(311)
+  tab = open_to_strike("/?gong=311")
   for blow in 1..=60 {
     strike_middle(tab)
     expect tab.is_visible(match blow {
@@ -191,7 +191,7 @@ test "the strip holds 60 of the visitor's blows, and a pour forgets them" {
 }
 
 test "a click off the disc, a drag and a pinch land nothing, and a click on it lands one blow" {
-  (tab, gong) = (open_to_strike(7), css("#gong"))
+  (tab, gong) = (open_to_strike("/?gong=7"), css("#gong"))
   click_at(tab, Point { x: -1.0, y: 1.0 })
   click_at(tab, Point { x: 1.02, y: 0.0 })
 
@@ -217,7 +217,7 @@ test "a click off the disc, a drag and a pinch land nothing, and a click on it l
 
 test "clicks just inside the chalk ring tune the whole gong" {
   set_time_limit(180s)
-  (tab, places) = (open_to_strike(7), chalk_places(7))
+  (tab, places) = (open_to_strike("/?gong=7"), chalk_places(7))
   slide(tab, "Sieve", 67)
   pixel = 2.14 / tab.bounding_box(css("#gong")).width
   var struck = 0
@@ -236,7 +236,7 @@ test "clicks just inside the chalk ring tune the whole gong" {
 }
 
 test "the ring keeps its size and its place in a zoom, and draws in no blow from outside it" {
-  (tab, place) = (open_to_strike(7), chalk_places(7)[4])
+  (tab, place) = (open_to_strike("/?gong=7"), chalk_places(7)[4])
   tab.click("Freeze")
   tab.click("Zoom in")
   wait_for_a_frame()

@@ -148,7 +148,7 @@ fn bars_of(tab: BrowserTab, selector: Str) -> List<(Int, F64)> {
 }
 
 test "a visitor's bars are apart from the smith's, and a gong that's made sourer still fits" {
-  tab = open_to_strike(311)
+  tab = open_to_strike("/?gong=311")
   for blow in [200, 2, 3] {
     tab.type("Blow", "{blow}")
     strike_middle(tab)
