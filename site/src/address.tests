@@ -1,15 +1,16 @@
 import random
-import test_tabs { BrowserTab, TestColor, css, role, wait }
+import test_tabs { BrowserTab, css, role, wait }
 import ./bronze/point { Point }
 import ./looking {
-  color_of, counts, glimpse, load_page, open_gong, open_to_strike, strike_middle, wait_for_a_frame,
+  Picture, color_of, counts, load_page, open_gong, open_to_strike, picture_at, picture_of,
+  strike_middle, wait_for_a_frame, which_blow,
 }
 
 with test_tabs
 
 fn expect_at(tab: BrowserTab, seed: Int, blow: Int, sieve: Int) {
   expect tab.value("Gong number") == "{seed}" and tab.value("Sieve") == "{sieve}"
-  expect tab.texts(css(".count")) == ["Blow {blow} of 364"] and tab.value("Blow") == "{blow}"
+  expect which_blow(tab) == "Blow {blow} of 364" and tab.value("Blow") == "{blow}"
 }
 
 fn expect_address_soon(tab: BrowserTab, query: Str) {
@@ -44,7 +45,7 @@ test "an address opens just what dragging there shows, and rings on in the same 
     }
 
     wait(1_100ms)
-    seen = (tab.texts(css("main")), glimpse(tab), is_glowing(tab))
+    seen = (tab.texts(css("main")), picture_of(tab), is_glowing(tab))
     tab.close()
     seen
   }) else panic("there are two")
@@ -187,22 +188,22 @@ test "a change that's undone at once, or made just before the tab is hidden, is 
 const usual_hint = "Every number hides a different face. The address keeps your place."
 const struck_hint = "Your own blows aren't kept. The address stops just before them."
 
-fn count_and_hint(tab: BrowserTab) -> List<Text> { tab.texts(css(".count, .foundry .hint")) }
+fn blow_and_hint(tab: BrowserTab) -> List<Text> { tab.texts(css(".count, .foundry .hint")) }
 
 test "the address stops just before a visitor's blow, and a reload comes back there" {
   set_time_limit(120s)
   tab = open_to_strike("/?gong=7&blow=200&sieve=67")
   strike_middle(tab)
-  expect count_and_hint(tab) == ["Blow 201 of 281", struck_hint]
+  expect blow_and_hint(tab) == ["Blow 201 of 281", struck_hint]
   expect_address_soon(tab, "gong=7&blow=200&sieve=67")
   for (shown, named) in [(281, 200), (100, 100), (281, 200)] {
     tab.type("Blow", "{shown}")
     expect_address_soon(tab, "gong=7&blow={named}&sieve=67")
-    expect count_and_hint(tab) == ["Blow {shown} of 281", struck_hint]
+    expect blow_and_hint(tab) == ["Blow {shown} of 281", struck_hint]
   }
 
   tab.reload()
-  expect count_and_hint(tab) == ["Blow 200 of 364", usual_hint] and tab.is_disabled("Take it back")
+  expect blow_and_hint(tab) == ["Blow 200 of 364", usual_hint] and tab.is_disabled("Take it back")
   expect tab.has_text(css(".layer", showing: "Nose"), "1100.000 and 1100.444 Hz")
   expect tab.is_visible("The smith's blow slowed Mouth by 0.006 Hz.")
 }
@@ -213,14 +214,14 @@ test "the address stops before whichever of the visitor's blows is first, as the
   strike_middle(tab)
   tab.type("Blow", "100")
   strike_middle(tab)
-  expect count_and_hint(tab) == ["Blow 101 of 270", struck_hint]
+  expect blow_and_hint(tab) == ["Blow 101 of 270", struck_hint]
   expect_address_soon(tab, "gong=7&blow=100&sieve=67")
   tab.click("Take it back")
   tab.type("Blow", "250")
-  expect count_and_hint(tab) == ["Blow 250 of 281", struck_hint]
+  expect blow_and_hint(tab) == ["Blow 250 of 281", struck_hint]
   expect_address_soon(tab, "gong=7&blow=200&sieve=67")
   tab.click("Take it back")
-  expect count_and_hint(tab) == ["Blow 200 of 364", usual_hint]
+  expect blow_and_hint(tab) == ["Blow 200 of 364", usual_hint]
   tab.type("Blow", "250")
   expect_address_soon(tab, "gong=7&blow=250&sieve=67")
 }
@@ -228,7 +229,7 @@ test "the address stops before whichever of the visitor's blows is first, as the
 test "a blow that's struck on the finished face leaves the address at that face" {
   tab = open_to_strike("/?gong=7&blow=364&sieve=67")
   strike_middle(tab)
-  expect count_and_hint(tab) == ["Blow 365 of 385", struck_hint]
+  expect blow_and_hint(tab) == ["Blow 365 of 385", struck_hint]
   expect_address_soon(tab, "gong=7&blow=364&sieve=67")
   tab.reload()
   expect_at(tab, 7, 364, 67)
@@ -238,22 +239,17 @@ test "a blow that's struck on the finished face leaves the address at that face"
 test "a blow that's struck on the pour leaves no blow in the address, which follows the sieve" {
   tab = open_to_strike("/?gong=7&sieve=67")
   strike_middle(tab)
-  expect count_and_hint(tab) == ["Blow 1 of 299", struck_hint]
+  expect blow_and_hint(tab) == ["Blow 1 of 299", struck_hint]
   expect_address_soon(tab, "gong=7&sieve=67")
   tab.type("Sieve", "50")
   expect_address_soon(tab, "gong=7&sieve=50")
   tab.type("Gong number", "0")
-  expect count_and_hint(tab)[1] == "Gongs are numbered from 1 to 9999."
+  expect blow_and_hint(tab)[1] == "Gongs are numbered from 1 to 9999."
   tab.click("Any")
-  expect count_and_hint(tab) == ["Blow 0 of 364", usual_hint]
+  expect blow_and_hint(tab) == ["Blow 0 of 364", usual_hint]
 }
 
 type Move = strike | strike_earlier | drag | take_back
-
-fn picture_of(tab: BrowserTab) -> (List<TestColor>, List<Text>) {
-  wait_for_a_frame()
-  (glimpse(tab), tab.texts(css(".tally, .layer small, .outcome")))
-}
 
 test "whatever has been struck, the address opens the picture that its blow has on that strip" {
   set_time_limit(240s)
@@ -264,7 +260,7 @@ test "whatever has been struck, the address opens the picture that its blow has 
   tab = open_to_strike("/?gong={seed}&blow={rng.between(200, 364)}&sieve=67")
   strike_middle(tab)
   tab.click("Freeze")
-  var pictures = Map<Text, (List<TestColor>, List<Text>)>()
+  var pictures = Map<Text, Picture>()
   for move in moves {
     last = tab.attribute("Blow", "max")?.to_int() else panic("the strip has an end")
     match move {
@@ -279,8 +275,8 @@ test "whatever has been struck, the address opens the picture that its blow has 
 
     wait(1s)
     (link, shown) = (tab.address(), tab.value("Blow"))
-    tab.type("Blow", link.cut_text("blow=").1?.cut('&').0 else "0")
-    picture = picture_of(tab)
+    named = link.cut_text("blow=").1?.cut('&').0 else "0"
+    picture = picture_at(tab, named.to_int() else panic("a blow is a number"))
     expect pictures.get_or_insert(link, picture) == picture
     tab.type("Blow", shown)
   }
@@ -289,6 +285,7 @@ test "whatever has been struck, the address opens the picture that its blow has 
   for link, picture in pictures {
     tab.visit(link)
     tab.click("Freeze")
+    wait_for_a_frame()
     expect picture_of(tab) == picture
   }
 }

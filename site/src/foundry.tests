@@ -1,25 +1,22 @@
-import test_tabs { BrowserTab, TestColor }
-import ./looking { glimpse, open_gong, slide }
+import test_tabs
+import ./looking { open_gong, picture_at }
 
 with test_tabs
 
-fn face_on(tab: BrowserTab) -> List<TestColor> {
-  tab.click("Freeze")
-  slide(tab, "Sieve", 65)
-  slide(tab, "Blow", 10)
-  glimpse(tab)
-}
-
 test "another number pours another face, and its address brings that face back" {
   tab = open_gong()
-  first = face_on(tab)
+  tab.type("Sieve", "65")
+  tab.click("Freeze")
+  first = picture_at(tab, 10)
   tab.type("Gong number", "42")
   tab.click("Pour")
   expect tab.address() == "/?gong=42&sieve=65" and tab.value("Blow") == "0"
-  second = face_on(tab)
-  expect second != first
+  tab.click("Freeze")
+  second = picture_at(tab, 10)
+  expect second.colors != first.colors
   tab.reload()
-  expect face_on(tab) == second
+  tab.click("Freeze")
+  expect picture_at(tab, 10) == second
 }
 
 test "a number that isn't a gong's is refused, in the address and in the field" {

@@ -53,6 +53,9 @@ pub fn counts(tab: BrowserTab) -> List<Int> {
   tab.texts(css(".tally dd")).map(text => text.replace(",", "").to_int() else panic("not a count"))
 }
 
+// Such as "Blow 12 of 364".
+pub fn which_blow(tab: BrowserTab) -> Text { tab.texts(css(".count"))[0] }
+
 // The gap between each overtone's two listed tones, in millihertz.
 pub fn listed_beats(tab: BrowserTab) -> List<Int> {
   tab.texts(css(".layer small")).map(text => {
@@ -61,9 +64,24 @@ pub fn listed_beats(tab: BrowserTab) -> List<Int> {
   })
 }
 
-// The colors at a spread of places, to tell one picture from another.
-pub fn glimpse(tab: BrowserTab) -> List<TestColor> {
-  List.filled_by(24, index => color_of(tab, Point.polar(0.04 * F64(index), 2.4 * F64(index))))
+// What a blow looks like: the canvas at a spread of places, the counts of flecks, the listed tones
+// and the line under the strip. To show that the canvas has changed, compare just the colors.
+pub data Picture { colors: List<TestColor>, counts: List<Int>, words: List<Text> }
+
+pub fn picture_of(tab: BrowserTab) -> Picture {
+  Picture {
+    colors: List.filled_by(
+      24,
+      step => color_of(tab, Point.polar(0.04 * F64(step), 2.4 * F64(step))),
+    ),
+    counts: counts(tab),
+    words: tab.texts(css(".layer small, .outcome")),
+  }
+}
+
+pub fn picture_at(tab: BrowserTab, blow: Int) -> Picture {
+  slide(tab, "Blow", blow)
+  picture_of(tab)
 }
 
 pub fn slide(tab: BrowserTab, slider: Str, to: Int) {

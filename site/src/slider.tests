@@ -1,6 +1,6 @@
 // A finger on the strip or the sieve, which may be there to scroll.
 import test_tabs { BrowserTab, css, wait }
-import ./looking { Device, load_page }
+import ./looking { Device, load_page, which_blow }
 
 with test_tabs
 
@@ -36,7 +36,7 @@ test "on a phone, a swipe from either slider only scrolls, and a tap or a drag m
   scroll_to_top(tab)
   touch(tab, "Blow", [])
   tab.finger_up()
-  expect tab.texts(css(".count")) == ["Blow 69 of 364"]
+  expect which_blow(tab) == "Blow 69 of 364"
 
   tab.tap("Hammer")
   expect swipe(tab, "Blow") > 100.0

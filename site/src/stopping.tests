@@ -31,8 +31,8 @@ fn let_go(tab: BrowserTab, hand: Hand) {
   }
 }
 
-fn expect_resting_at(tab: BrowserTab, count: Str) {
-  expect tab.texts(css(".play, .count")) == ["Hammer", count]
+fn expect_resting_at(tab: BrowserTab, blow: Str) {
+  expect tab.texts(css(".play, .count")) == ["Hammer", blow]
   expect tab.value("Gong number") == "7" and tab.value("Sieve") == "67"
 }
 

@@ -1,5 +1,7 @@
-import test_tabs { BrowserTab, TestColor, css, role, wait }
-import ./looking { counts, glimpse, listed_beats, open_gong, open_to_strike, slide, strike_middle }
+import test_tabs { css, role, wait }
+import ./looking {
+  counts, listed_beats, open_gong, open_to_strike, picture_of, slide, strike_middle,
+}
 
 with test_tabs
 
@@ -34,13 +36,7 @@ test "the main button pours a plain glowing disc, with one click or two" {
   expect tab.is_visible("Sieve out the trembling")
 
   // Cold bronze has at most four times as much red as blue.
-  expect glimpse(tab).all(color => color.r > 6 * color.b)
-}
-
-fn frozen_page(tab: BrowserTab) -> (Text, List<TestColor>) {
-  tab.click("Freeze")
-  wait(2s)  // Any zoom flies back out.
-  (tab.screen(), glimpse(tab))
+  expect picture_of(tab).colors.all(color => color.r > 6 * color.b)
 }
 
 test "every way to pour leaves the page as a new visit would, but Pour and Any keep the sieve" {
@@ -54,11 +50,15 @@ test "every way to pour leaves the page as a new visit would, but Pour and Any k
   tab.click("Freeze")
   tab.type("Gong number", "42")
   tab.click(button)
-  poured = frozen_page(tab)
+  tab.click("Freeze")
+  wait(2s)  // The zoom flies back out.
+  (words, picture) = (tab.screen(), picture_of(tab))
 
   tab.visit("/?gong={tab.value("Gong number")}")
   tab.type("Sieve", sieve)
-  expect poured == frozen_page(tab)
+  tab.click("Freeze")
+  wait(2s)
+  expect tab.screen() == words and picture_of(tab) == picture
 }
 
 test "a double click sets the smith to work, and doesn't stop him again" {

@@ -1,13 +1,11 @@
-import test_tabs { BrowserTab, TestColor, css, wait }
+import test_tabs { BrowserTab, css, wait }
 import ./bronze/point { Point }
 import ./looking {
-  chalk_places, is_ringed, click_at, color_of, counts, glimpse, listed_beats, open_gong,
-  open_to_strike, slide, strike_middle, wait_for_a_frame,
+  chalk_places, click_at, color_of, counts, is_ringed, listed_beats, open_gong, open_to_strike,
+  picture_at, slide, strike_middle, wait_for_a_frame, which_blow,
 }
 
 with test_tabs
-
-fn count(tab: BrowserTab) -> Text { tab.texts(css(".count"))[0] }
 
 fn expect_blow(tab: BrowserTab, blow: Int, last: Int, line: Str) {
   expect tab.texts(css(".count, .outcome")) == ["Blow {blow} of {last}", line]
@@ -31,7 +29,7 @@ test "a blow works on the sourest overtone, and can be taken back" {
   strike_middle(tab)
   expect_blow(tab, 2, 315, "Your blow quickened Brows by 0.364 Hz.")
   for _ in 0..2 { tab.click("Take it back") }
-  expect count(tab) == "Blow 0 of 364" and tab.is_disabled("Take it back")
+  expect which_blow(tab) == "Blow 0 of 364" and tab.is_disabled("Take it back")
   expect not tab.has_text(css(".striking"), "blow")
   tab.type("Blow", "1")
   expect_blow(tab, 1, 364, "The smith's blow slowed Cheeks by 0.042 Hz.")
@@ -56,7 +54,7 @@ test "a chosen overtone can be stilled alone, and woken again even while it's da
     expect tab.is_visible("Your blow slowed Nose by {slowed} Hz.")
   }
 
-  expect count(tab) == "Blow 3 of 266" and listed_beats(tab)[4] == 0
+  expect which_blow(tab) == "Blow 3 of 266" and listed_beats(tab)[4] == 0
   before = thumbnail_reds(tab)
   wait_for_a_frame()
   for row, reds in thumbnail_reds(tab) { expect (reds == before[row]) == (row == 4) }
@@ -77,7 +75,7 @@ test "the smith calms a face that's been woken, and leaves the same flecks holdi
   slide(tab, "Blow", 364)
   expect counts(tab)[0] == 71_534
   strike_middle(tab)
-  expect count(tab) == "Blow 365 of 385"
+  expect which_blow(tab) == "Blow 365 of 385"
   expect tab.texts(css(".layer .beat"))[0] == "beats every 2.00 s"
 
   tab.set_frame_rate(10)
@@ -85,18 +83,13 @@ test "the smith calms a face that's been woken, and leaves the same flecks holdi
   expect counts(tab)[0] != 71_534
   tab.click("Hammer")
   wait(1_800ms)
-  expect count(tab) == "Blow 384 of 385"
+  expect which_blow(tab) == "Blow 384 of 385"
   wait(100ms)
-  expect count(tab) == "Blow 385 of 385" and tab.is_visible("Every overtone is in tune")
+  expect which_blow(tab) == "Blow 385 of 385" and tab.is_visible("Every overtone is in tune")
   expect counts(tab)[0] == 71_534
   wait(520ms)  // A sooner press is taken for one to stop him.
   tab.click("Hammer")
-  expect count(tab) == "Blow 1 of 385"
-}
-
-fn picture_at(tab: BrowserTab, blow: Int) -> (List<TestColor>, List<Int>) {
-  slide(tab, "Blow", blow)
-  (glimpse(tab), counts(tab))
+  expect which_blow(tab) == "Blow 1 of 385"
 }
 
 test "a blow keeps the earlier pictures, and taking it back restores those that it replaced" {
@@ -109,17 +102,17 @@ test "a blow keeps the earlier pictures, and taking it back restores those that 
   expect_blow(tab, 201, 281, "Your blow slowed Nose by 0.444 Hz.")
   expect tab.attribute("Freeze", "aria-pressed") == "true"
   mine = picture_at(tab, 201)
-  expect mine != before[1]
+  expect mine.colors != before[1].colors
   expect picture_at(tab, 200) == before[1] and picture_at(tab, 100) == before[0]
 
   strike_middle(tab)
-  expect count(tab) == "Blow 101 of 270" and tab.count(css(".visitors")) == 1
-  expect picture_at(tab, 201) != mine
+  expect which_blow(tab) == "Blow 101 of 270" and tab.count(css(".visitors")) == 1
+  expect picture_at(tab, 201).colors != mine.colors
   tab.click("Take it back")
-  expect count(tab) == "Blow 100 of 281" and picture_at(tab, 201) == mine
+  expect which_blow(tab) == "Blow 100 of 281" and picture_at(tab, 201) == mine
   expect_blow(tab, 201, 281, "Your blow slowed Nose by 0.444 Hz.")
   tab.click("Take it back")
-  expect count(tab) == "Blow 200 of 364"
+  expect which_blow(tab) == "Blow 200 of 364"
 }
 
 test "striking and taking back each stop the smith" {
@@ -131,7 +124,7 @@ test "striking and taking back each stop the smith" {
   tab.click("Hammer")
   tab.click("Take it back")
   wait(500ms)
-  expect count(tab) == "Blow 1 of 364"
+  expect which_blow(tab) == "Blow 1 of 364"
 }
 
 test "a picked fleck stays picked, and lists the visitor's blow" {
@@ -166,7 +159,7 @@ test "the strip holds 60 of the visitor's blows, and a pour forgets them" {
 
   wait_for_a_frame()
   expect tab.is_visible("880.000 and 883.000 Hz")
-  expect count(tab) == "Blow 60 of 449" and counts(tab)[2] == 100_000
+  expect which_blow(tab) == "Blow 60 of 449" and counts(tab)[2] == 100_000
   strike_middle(tab)
   wait(3s)
   expect_blow(tab, 60, 449, tired)
@@ -184,9 +177,9 @@ test "the strip holds 60 of the visitor's blows, and a pour forgets them" {
   expect_blow(tab, 59, 448, "Your blow left Lids as it was.")
   tab.type("Blow", "3")
   strike_middle(tab)
-  expect count(tab) == "Blow 4 of 393"
+  expect which_blow(tab) == "Blow 4 of 393"
   tab.click("Pour")
-  expect count(tab) == "Blow 0 of 364" and tab.is_disabled("Take it back")
+  expect which_blow(tab) == "Blow 0 of 364" and tab.is_disabled("Take it back")
   expect tab.attribute("Strike it yourself", "aria-pressed") == "false"
 }
 
@@ -205,7 +198,7 @@ test "a click off the disc, a drag and a pinch land nothing, and a click on it l
   tab.finger_move(gong, 400.0, 300.0, finger: 2)
   tab.finger_up(finger: 2)
   tab.finger_up()
-  expect count(tab) == "Blow 0 of 364" and tab.is_disabled("Take it back")
+  expect which_blow(tab) == "Blow 0 of 364" and tab.is_disabled("Take it back")
 
   click_at(tab, Point { x: 0.2, y: 0.2 })
   expect tab.value("Blow") == "1" and tab.is_visible("One fleck")
@@ -230,7 +223,7 @@ test "clicks just inside the chalk ring tune the whole gong" {
     wait_for_a_frame()
   }
 
-  expect 20 <= struck <= 21 and count(tab) == "Blow {struck} of {struck}"
+  expect 20 <= struck <= 21 and which_blow(tab) == "Blow {struck} of {struck}"
   expect tab.is_visible("You tuned it yourself. It's looking straight at you.")
   expect counts(tab)[0] == 71_534 and not tab.overflows_horizontally(css("html"))
 }

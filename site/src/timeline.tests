@@ -1,7 +1,8 @@
 import test_tabs { BrowserTab, css, wait }
 import ./bronze/point { Point }
 import ./looking {
-  color_of, counts, glimpse, open_gong, open_to_strike, slide, strike_middle, wait_for_a_frame,
+  color_of, counts, open_gong, open_to_strike, picture_at, picture_of, slide, strike_middle,
+  wait_for_a_frame, which_blow,
 }
 
 with test_tabs
@@ -12,9 +13,9 @@ test "the face writhes until the last blow, and then is still" {
   for (blow, is_still) in [(1, false), (340, false), (364, true)] {
     slide(tab, "Blow", blow)
     wait(500ms)
-    before = (glimpse(tab), counts(tab))
+    before = picture_of(tab)
     wait(1s)
-    expect ((glimpse(tab), counts(tab)) == before) == is_still
+    expect (picture_of(tab) == before) == is_still
     expect tab.is_visible("Every overtone is in tune") == is_still
     expect counts(tab)[2] == 100_000
   }
@@ -24,16 +25,14 @@ test "going back to a blow restores its picture, from either side and after any 
   tab = open_gong()
   slide(tab, "Sieve", 65)
   tab.click("Freeze")
-  slide(tab, "Blow", 120)
-  first = (glimpse(tab), counts(tab))
+  first = picture_at(tab, 120)
   for elsewhere in [364, 3] {
     tab.click("Freeze")
     slide(tab, "Blow", elsewhere)
     wait(700ms)
-    expect glimpse(tab) != first.0
+    expect picture_of(tab).colors != first.colors
     tab.click("Freeze")
-    slide(tab, "Blow", 120)
-    expect (glimpse(tab), counts(tab)) == first
+    expect picture_at(tab, 120) == first
   }
 }
 
@@ -42,16 +41,16 @@ test "going back to blow 0 restores the glow of the pour, which cools again" {
   tab.click("Pour")
   tab.click("Freeze")
   wait_for_a_frame()
-  poured = glimpse(tab)
+  poured = picture_of(tab)
   tab.click("Next blow")
   wait_for_a_frame()
-  expect poured[0].r > 190 and glimpse(tab)[0].r < 160
+  expect poured.colors[0].r > 190 and picture_of(tab).colors[0].r < 160
   tab.click("Previous blow")
   wait_for_a_frame()
-  expect glimpse(tab) == poured
+  expect picture_of(tab) == poured
   tab.click("Freeze")
   wait(6_500ms)
-  expect glimpse(tab)[0].r < 160
+  expect picture_of(tab).colors[0].r < 160
 }
 
 test "the smith hammers, rests, stops at the last blow, and can start over" {
@@ -62,7 +61,7 @@ test "the smith hammers, rests, stops at the last blow, and can start over" {
   wait(1s)
   tab.click("Rest")
   wait(1s)
-  expect tab.texts(css(".count")) == ["Blow 351 of 364"]
+  expect which_blow(tab) == "Blow 351 of 364"
   tab.click("Previous blow")
   expect tab.value("Blow") == "350"
   tab.click("Hammer")
@@ -82,7 +81,7 @@ test "Hammer starts over at blow 1, cold, and is back at the same picture after 
   slide(tab, "Sieve", 67)
   slide(tab, "Blow", 364)
   wait(1s)
-  tuned = (glimpse(tab), counts(tab))
+  tuned = picture_of(tab)
 
   tab.set_frame_rate(20)
   wait(500ms)
@@ -101,7 +100,7 @@ test "Hammer starts over at blow 1, cold, and is back at the same picture after 
   wait(50ms)
   expect tab.value("Blow") == "364"
   wait(500ms)  // The blow's flash fades.
-  expect (glimpse(tab), counts(tab)) == tuned
+  expect picture_of(tab) == tuned
 }
 
 test "the smith waits while the tab is hidden" {
@@ -123,7 +122,7 @@ test "grabbing the strip stops the smith, and dragging it follows the pointer" {
   tab.point_at("Blow", width / 2.0, 20.0)
   tab.pointer_up()
   wait(1s)
-  expect tab.texts(css(".count")) == ["Blow 182 of 364"]
+  expect which_blow(tab) == "Blow 182 of 364"
 }
 
 test "the strip has a gold bar for each blow that has landed, and names the quickest beat" {
@@ -166,7 +165,7 @@ test "a visitor's bars are apart from the smith's, and a gong that's made sourer
   expect landed.size == 2 and third[0].0 == 3 and fourth[0].0 == 4
   expect third[0].1 < fourth[0].1 and to_come[0] == (5, 40.0)
   all = landed + third + fourth + to_come
-  expect tab.texts(css(".count")) == ["Blow 3 of {all.size}"]
+  expect which_blow(tab) == "Blow 3 of {all.size}"
   expect all.all(((_, height)) => 3.0 <= height <= 40.0)
 }
 
@@ -175,8 +174,8 @@ test "the blows dent even a plain disc, and going back smooths it again" {
   [smooth, dented, again] = [1, 200, 1].map(blow => {
     slide(tab, "Blow", blow)
     wait(500ms)  // The blow's flash fades.
-    glimpse(tab)
+    picture_of(tab)
   }) else panic("there are three")
 
-  expect dented != smooth and again == smooth
+  expect dented.colors != smooth.colors and again == smooth
 }

@@ -1,6 +1,6 @@
 // Times the page against a plain model, which has its own clock and shares no sum with tuning.stet.
 import random
-import test_tabs { BrowserTab, TestColor, css, wait }
+import test_tabs { BrowserTab, css, wait }
 import ./bronze/blow { Blow }
 import ./bronze/casting { cast }
 import ./bronze/flecks { pour }
@@ -12,7 +12,7 @@ import ./bronze/strip { Strip }
 import ./bronze/tremble { Vibration }
 import ./bronze/tuning { Phase }
 import ./bronze/voice { Cue }
-import ./looking { counts, glimpse, listed_beats, open_gong, slide, strike_middle }
+import ./looking { counts, listed_beats, open_gong, picture_at, slide, strike_middle }
 import ./picture/thumbnail { Thumbnails, side }
 import ./speaker { Speaker }
 
@@ -131,18 +131,12 @@ test "a gong that's poured later keeps time too, up to its last blow, and ends i
   expect model.struck == 364 and model.leads == List.filled(7, 0)
 }
 
-fn frozen_pictures(tab: BrowserTab) -> List<(List<TestColor>, List<Int>)> {
-  tab.click("Freeze")
-  [1, 200, 0].map(blow => {
-    slide(tab, "Blow", blow)
-    (glimpse(tab), counts(tab))
-  })
-}
-
 test "starting over keeps time from blow 1, and going back still restores each picture" {
   set_time_limit(120s)
   var (tab, model) = open_at(7, 0)
-  first_time = frozen_pictures(tab)
+  tab.click("Freeze")
+  revisited = [1, 200, 0]
+  first_time = revisited.map(blow => picture_at(tab, blow))
   slide(tab, "Blow", 364)
   tab.click("Hammer")
   model.go_to(1)
@@ -152,7 +146,8 @@ test "starting over keeps time from blow 1, and going back still restores each p
     expect_same(tab, model)
   }
 
-  expect frozen_pictures(tab) == first_time
+  tab.click("Freeze")
+  expect revisited.map(blow => picture_at(tab, blow)) == first_time
 }
 
 test "up to a visitor's blow the face keeps its old time, and from there it keeps the new plan's" {

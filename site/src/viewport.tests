@@ -1,5 +1,5 @@
 import test_tabs { css, wait }
-import ./looking { color_of, glimpse, open_gong, slide, wait_for_a_frame }
+import ./looking { color_of, open_gong, picture_of, slide, wait_for_a_frame }
 
 // This is beside the gong while all of it shows.
 const corner = Point { x: 0.8, y: 0.8 }
@@ -9,7 +9,7 @@ test "the wheel, a pinch and the keys each zoom in, and zooming out restores the
   tab = open_gong()
   slide(tab, "Blow", 364)
   wait(500ms)
-  (whole, gong) = (glimpse(tab), css("#gong"))
+  (whole, gong) = (picture_of(tab), css("#gong"))
   for way in 0..3 {
     match way {
       0 => tab.scroll_by(gong, 0.0, -600.0)
@@ -26,7 +26,7 @@ test "the wheel, a pinch and the keys each zoom in, and zooming out restores the
     expect color_of(tab, corner).r > 40
     tab.press_in(gong, "0")
     wait_for_a_frame()
-    expect glimpse(tab) == whole
+    expect picture_of(tab) == whole
   }
 }
 
