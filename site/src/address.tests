@@ -1,8 +1,7 @@
 import random
 import test_tabs { BrowserTab, css, role, wait }
-import ./bronze/point { Point }
 import ./looking {
-  Picture, color_of, counts, load_page, open_gong, open_to_strike, picture_at, picture_of,
+  Picture, counts, halo, is_dark, load_page, open_gong, open_to_strike, picture_at, picture_of,
   strike_middle, wait_for_a_frame, which_blow,
 }
 
@@ -18,14 +17,11 @@ fn expect_address_soon(tab: BrowserTab, query: Str) {
   expect tab.address() == "/?{query}"
 }
 
-// Only the pour's glow lights this place, which is just off the rim.
-fn is_glowing(tab: BrowserTab) -> Bool { color_of(tab, Point { x: 0.0, y: 1.04 }).r != 13 }
-
 test "the first picture at the last blow is the still face, and the next gong has only its number" {
   set_time_limit(120s)
   tab = load_page("/?gong=311&blow=364&sieve=67")
   expect_at(tab, 311, 364, 67)
-  expect not is_glowing(tab) and counts(tab)[0] == 67_790
+  expect is_dark(tab, halo) and counts(tab)[0] == 67_790
   expect tab.texts(role(:status))
     == ["The last blow has landed, and nothing is left to beat. It's looking straight at you."]
 
@@ -45,12 +41,12 @@ test "an address opens just what dragging there shows, and rings on in the same 
     }
 
     wait(1_100ms)
-    seen = (tab.texts(css("main")), picture_of(tab), is_glowing(tab))
+    seen = (tab.texts(css("main")), picture_of(tab), is_dark(tab, halo))
     tab.close()
     seen
   }) else panic("there are two")
 
-  expect opened == dragged and opened.2 == (blow == 0)
+  expect opened == dragged and opened.2 == (blow > 0)
 }
 
 test "the parts come in any order, with leading zeros and among unknown ones" {
@@ -77,7 +73,7 @@ test "an old link opens a glowing disc with the sieve open, and stays as it is" 
   tab = open_gong(link)
   wait(1s)
   expect_at(tab, seed, 0, 0)
-  expect is_glowing(tab) and counts(tab)[0] == 100_000 and tab.address() == link
+  expect not is_dark(tab, halo) and counts(tab)[0] == 100_000 and tab.address() == link
   tab.click("Pour")
   expect tab.address() == "/?gong={seed}"
 }
@@ -118,7 +114,7 @@ test "a reload comes back to the blow and the sieve, with the smith resting and 
   tab.reload()
   expect_at(tab, 7, 100, 67)
   expect tab.has_text(css(".layer", showing: "Nose"), "1100.000 and 1100.900 Hz")
-  expect tab.is_visible("The smith's blow slowed Cheeks by 0.031 Hz.") and not is_glowing(tab)
+  expect tab.is_visible("The smith's blow slowed Cheeks by 0.031 Hz.") and is_dark(tab, halo)
   expect tab.is_visible("Hear it ring") and tab.is_visible("One fleck")
   expect tab.is_disabled("Zoom out") and tab.has_text(role(:status), "The beating slows")
   first = counts(tab)
@@ -158,7 +154,7 @@ test "the address follows the sieve as it slides by itself, and blow 0 comes bac
   expect tab.address() == "/?gong=7&sieve=67"
   tab.reload()
   expect_at(tab, 7, 0, 67)
-  expect is_glowing(tab)
+  expect not is_dark(tab, halo)
 }
 
 test "the address keeps up with an arrow key, and leaves the focus and the scroll alone" {

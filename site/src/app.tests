@@ -1,5 +1,5 @@
 import test_tabs { css, role }
-import ./looking { color_of, open_gong, wait_for_a_frame }
+import ./looking { color_of, is_dark, open_gong, wait_for_a_frame }
 import ./bronze/point { Point }
 
 with test_tabs
@@ -11,7 +11,7 @@ test "on a phone the page fits, and the gong is painted again at its new size" {
   wait_for_a_frame()
   expect not tab.overflows_horizontally(css("html"))
   expect color_of(tab, Point { x: 0.9, y: 0.0 }).r > 100
-  expect color_of(tab, Point { x: 0.8, y: -0.8 }).r == 13
+  expect is_dark(tab, Point { x: 0.8, y: -0.8 })
 }
 
 test "the explanation opens and closes" {

@@ -4,7 +4,7 @@ import ./bronze/casting { cast }
 import ./bronze/flecks { hammered }
 import ./bronze/point { Spot }
 import ./bronze/smith { plan_blows }
-import ./looking { click_at, color_of, open_gong, press_at, slide }
+import ./looking { click_at, color_of, gong_radius, is_dark, open_gong, press_at, slide }
 import ./picture/camera { Camera, to_pixels }
 import ./picture/labels { place_labels }
 
@@ -102,7 +102,7 @@ fn line_through(tab: BrowserTab, points: [Point], fleck: Point, scale: F64) -> L
 
 fn close_up_on(tab: BrowserTab, point: Point) -> Camera {
   box = tab.bounding_box(css("#gong"))
-  radius = 32.0 * min(box.width, box.height) / 2.14
+  radius = 32.0 * gong_radius(tab)
   Camera {
     width: to_pixels(box.width),
     height: to_pixels(box.height),
@@ -213,6 +213,6 @@ test "the button, Escape and a new gong each let the fleck go and zoom out, even
     }
 
     wait(2s)
-    expect heading(tab) == "One fleck" and color_of(tab, Point { x: 0.9, y: 0.9 }).r == 13
+    expect heading(tab) == "One fleck" and is_dark(tab, Point { x: 0.9, y: 0.9 })
   }
 }

@@ -1,6 +1,6 @@
 // Where the page's parts lie in windows of different shapes.
 import test_tabs { BoundingBox, BrowserTab, css, wait }
-import ./looking { Device, chalk_places, is_ringed, load_page, pixel_of }
+import ./looking { Device, chalk_places, gong_radius, is_ringed, load_page, pixel_of }
 
 with test_tabs
 
@@ -12,9 +12,7 @@ fn is_in_window(box: BoundingBox, width: Int, height: Int) -> Bool {
 }
 
 fn expect_ready_to_drag(tab: BrowserTab, width: Int, height: Int) {
-  stage = tab.bounding_box(css("#gong"))
-  radius = min(stage.width, stage.height) / 2.14
-  expect 2.0 * radius >= 270.0
+  expect 2.0 * gong_radius(tab) >= 270.0
 
   parts = tab.bounding_boxes(css("#gong, .primary, .play, .strip"))
   expect parts.size == 4
@@ -35,9 +33,10 @@ test "a phone that's held sideways shows a large gong, the gold button, Hammer a
 fn is_gong_covered(tab: BrowserTab) -> Bool {
   stage = tab.bounding_box(css("#gong"))
   (x, y) = (stage.x + stage.width / 2.0, stage.y + stage.height / 2.0)
+  radius = gong_radius(tab)
   tab.bounding_boxes(css(".stage button")).any(box => {
     gap = (x.clamp(box.x, box.x + box.width) - x).hypot(y.clamp(box.y, box.y + box.height) - y)
-    gap < 1.03 * min(stage.width, stage.height) / 2.14
+    gap < 1.03 * radius
   })
 }
 

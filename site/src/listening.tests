@@ -3,29 +3,28 @@ import ./bronze/casting { cast }
 import ./bronze/instant { Instant }
 import ./bronze/overtone { Overtone }
 import ./bronze/smith { plan_blows }
-import ./bronze/voice { Cue }
+import ./hearing { FakeSpeaker, knocks, latest_cues, sounding }
 import ./looking { listed_beats, open_gong, open_to_strike, strike_middle }
 
 with test_tabs
 
-type FakeSpeaker {}
+test "the sound is off until it's asked for, and plays through the hammering"
+    with Speaker = FakeSpeaker {} {
+  (tab, blows) = (open_gong(), plan_blows(cast(7), 7))
+  expect sounding() == []
+  tab.click("Hear it ring")
+  tab.click("Hammer")
+  for blow in [3, 6, 8, 11] {
+    wait(250ms)
+    expect tab.value("Blow") == "{blow}" and knocks().last() == Int(blows[blow - 1].force)
+    expect sounding() == Overtone.all and latest_cues().map(cue => cue.beat) == listed_beats(tab)
+  }
 
-FakeSpeaker is Speaker {
-  fn follow(self, _cues: [Cue], _force: Int) {}
+  tab.click("Silence it")
+  expect sounding() == []
 }
 
-fn latest_cues() -> List<Cue> { Speaker.follow.calls.last()?.args.cues else [] }
-
-fn sounding() -> List<Overtone> {
-  cues = latest_cues()
-  Overtone.all.filter(overtone => cues[Int(overtone)].is_heard)
-}
-
-fn knocks() -> List<Int> {
-  Speaker.follow.calls.map(call => call.args.force).filter(force => force > 0)
-}
-
-test "the sound is off until it's asked for, and plays through the hammering" {
+test "with the browser's own speaker, the button offers to silence the gong, and then to play it" {
   tab = open_gong()
   tab.click("Hear it ring")
   tab.click("Hammer")

@@ -3,6 +3,7 @@ import test_tabs { BrowserTab, TestColor, css, open_blank_tab, wait }
 import ./bronze/casting { cast }
 import ./bronze/point { Point }
 import ./bronze/visitor { good_place }
+import ./picture/expected { night_red, stage_span }
 
 // Painting is slow in a test, so the usual window is small and has few frames.
 pub data Device {
@@ -36,10 +37,19 @@ pub fn open_to_strike(address: Str) -> BrowserTab {
 
 pub fn wait_for_a_frame() { wait(260ms) }
 
+// For half a second after the smith's last blow, a press is taken for one to stop him.
+pub fn wait_out_the_half_second() { wait(520ms) }
+
+// In pixels, while the whole gong shows.
+pub fn gong_radius(tab: BrowserTab) -> F64 {
+  box = tab.bounding_box(css("#gong"))
+  min(box.width, box.height) / stage_span
+}
+
 // Where a point of the gong is on the stage, while the whole gong shows.
 pub fn pixel_of(tab: BrowserTab, point: Point) -> (F64, F64) {
   box = tab.bounding_box(css("#gong"))
-  radius = min(box.width, box.height) / 2.14
+  radius = min(box.width, box.height) / stage_span
   (box.width / 2.0 + point.x * radius, box.height / 2.0 - point.y * radius)
 }
 
@@ -47,6 +57,11 @@ pub fn color_of(tab: BrowserTab, point: Point) -> TestColor {
   (x, y) = pixel_of(tab, point)
   tab.color_at(css("#gong"), x, y)
 }
+
+pub fn is_dark(tab: BrowserTab, point: Point) -> Bool { color_of(tab, point).r == night_red }
+
+// Only the pour's glow lights this place, which is just off the rim.
+pub const halo = Point { x: 0.0, y: 1.04 }
 
 // How many flecks the page says are kept, how many are sieved out, and how many there are.
 pub fn counts(tab: BrowserTab) -> List<Int> {

@@ -1,6 +1,6 @@
 import test_tabs { wait }
 import ./bronze/point { Point }
-import ./looking { color_of, counts, open_gong, slide, wait_for_a_frame }
+import ./looking { color_of, counts, is_dark, open_gong, slide, wait_for_a_frame }
 
 with test_tabs
 
@@ -14,7 +14,7 @@ test "the gong starts as a plain disc, which cools from orange to brown" {
   cold = color_of(tab, mouth)
   expect 80 < cold.r < 160 and cold.r > cold.g > cold.b
   expect counts(tab) == [100_000, 0, 100_000]
-  expect color_of(tab, Point { x: 0.8, y: 0.8 }).r == 13
+  expect is_dark(tab, Point { x: 0.8, y: 0.8 })
 }
 
 test "the sieve takes flecks out and gives them all back" {

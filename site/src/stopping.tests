@@ -1,6 +1,6 @@
 // Presses that are meant to stop the smith, and may come too late.
 import test_tabs { BrowserTab, becomes_true, css, wait }
-import ./looking { counts, open_gong, open_to_strike, strike_middle }
+import ./looking { counts, open_gong, open_to_strike, strike_middle, wait_out_the_half_second }
 
 with test_tabs
 
@@ -109,14 +109,14 @@ test "however a press to stop him is made and timed, it only stops him, and the 
     let_go(tab, hand)
     is_in_time = lateness is none and (length == 0ms or hand == :enter)
     expect_resting_at(tab, if is_in_time { "Blow 359 of 364" } else { "Blow 364 of 364" })
-    wait(520ms)
+    wait_out_the_half_second()
   }
 
   // The half second passes even while time is frozen.
   hammer_near_the_end(tab)
   wait_for_the_last_blow(tab)
   tab.click("Freeze")
-  wait(520ms)
+  wait_out_the_half_second()
   press(tab, button, hand)
   let_go(tab, hand)
   expect tab.value("Blow") == if button == gold { "0" } else { "1" }

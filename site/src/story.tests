@@ -1,6 +1,7 @@
 import test_tabs { css, role, wait }
 import ./looking {
   counts, listed_beats, open_gong, open_to_strike, picture_of, slide, strike_middle,
+  wait_out_the_half_second,
 }
 
 with test_tabs
@@ -19,7 +20,7 @@ test "the main button leads from the pour to the stare, and on to another gong" 
   expect tab.has_text(role(:status), "hardly move")
   tab.click("Let the smith tune it")
   expect tab.has_text(role(:status), "straight at you")
-  wait(520ms)  // A sooner press is taken for one to stop him.
+  wait_out_the_half_second()
   tab.click("Pour another gong")
   expect tab.value("Blow") == "0" and tab.value("Gong number") != "7"
 }

@@ -1,8 +1,9 @@
 import test_tabs { BrowserTab, css, wait }
 import ./bronze/point { Point }
 import ./looking {
-  chalk_places, click_at, color_of, counts, is_ringed, listed_beats, open_gong, open_to_strike,
-  picture_at, slide, strike_middle, wait_for_a_frame, which_blow,
+  chalk_places, click_at, color_of, counts, gong_radius, is_ringed, listed_beats, open_gong,
+  open_to_strike, picture_at, slide, strike_middle, wait_for_a_frame, wait_out_the_half_second,
+  which_blow,
 }
 
 with test_tabs
@@ -87,7 +88,7 @@ test "the smith calms a face that's been woken, and leaves the same flecks holdi
   wait(100ms)
   expect which_blow(tab) == "Blow 385 of 385" and tab.is_visible("Every overtone is in tune")
   expect counts(tab)[0] == 71_534
-  wait(520ms)  // A sooner press is taken for one to stop him.
+  wait_out_the_half_second()
   tab.click("Hammer")
   expect which_blow(tab) == "Blow 1 of 385"
 }
@@ -212,7 +213,7 @@ test "clicks just inside the chalk ring tune the whole gong" {
   set_time_limit(180s)
   (tab, places) = (open_to_strike("/?gong=7"), chalk_places(7))
   slide(tab, "Sieve", 67)
-  pixel = 2.14 / tab.bounding_box(css("#gong")).width
+  pixel = 1.0 / gong_radius(tab)
   var struck = 0
   while places.first_where(place => is_ringed(tab, place)) is some(ringed) {
     beats = listed_beats(tab)
@@ -236,7 +237,7 @@ test "the ring keeps its size and its place in a zoom, and draws in no blow from
   nose = Point { x: 2.0 * place.x, y: 2.0 * place.y }
   expect is_ringed(tab, nose)
 
-  pixel = 2.14 / tab.bounding_box(css("#gong")).width
+  pixel = 1.0 / gong_radius(tab)
   [center, inside, outside] = [0.0, 20.0, 25.0].map(away => {
     click_at(tab, nose.plus(Point { x: away * pixel, y: 0.0 }))
     beat = listed_beats(tab)[4]

@@ -1,8 +1,7 @@
 import test_tabs { BrowserTab, css, wait }
-import ./bronze/point { Point }
 import ./looking {
-  color_of, counts, open_gong, open_to_strike, picture_at, picture_of, slide, strike_middle,
-  wait_for_a_frame, which_blow,
+  color_of, counts, halo, is_dark, open_gong, open_to_strike, picture_at, picture_of, slide,
+  strike_middle, wait_for_a_frame, which_blow,
 }
 
 with test_tabs
@@ -74,9 +73,6 @@ test "the smith hammers, rests, stops at the last blow, and can start over" {
 test "Hammer starts over at blow 1, cold, and is back at the same picture after 36.3 seconds" {
   set_time_limit(180s)
   tab = open_gong("/?gong=311")
-
-  // Only the pour's glow lights this place, which is just off the rim.
-  halo = Point { x: 0.0, y: 1.04 }
   expect color_of(tab, halo).r > 30
   slide(tab, "Sieve", 67)
   slide(tab, "Blow", 364)
@@ -89,7 +85,7 @@ test "Hammer starts over at blow 1, cold, and is back at the same picture after 
   expect tab.value("Blow") == "1"
   for _ in 0..4 {
     wait(50ms)
-    expect color_of(tab, halo).r == 13
+    expect is_dark(tab, halo)
   }
 
   tab.set_frame_rate(1)

@@ -11,7 +11,7 @@ import ./bronze/sieve { tally }
 import ./bronze/strip { Strip }
 import ./bronze/tremble { Vibration }
 import ./bronze/tuning { Phase }
-import ./bronze/voice { Cue }
+import ./hearing { FakeSpeaker, latest_cues }
 import ./looking { counts, listed_beats, open_gong, picture_at, slide, strike_middle }
 import ./picture/thumbnail { Thumbnails, side }
 import ./speaker { Speaker }
@@ -216,16 +216,9 @@ test "each thumbnail keeps time with its overtone" {
   }
 }
 
-type FakeSpeaker {}
-
-FakeSpeaker is Speaker {
-  fn follow(self, _cues: [Cue], _force: Int) {}
-}
-
 // The phases that the sound reaches by itself, this long after its latest cues.
 fn heard_after(ms: Int) -> List<Phase> {
-  cues = Speaker.follow.calls.last()?.args.cues else panic("the sound is on")
-  cues.map(cue => Phase((cue.phase + cue.beat * ms) % 1_000_000))
+  latest_cues().map(cue => Phase((cue.phase + cue.beat * ms) % 1_000_000))
 }
 
 type Move = watch | look_away | freeze | hammer_or_rest | step_back

@@ -1,11 +1,8 @@
 import ./casting { cast }
+import ./samples { blow_at }
 import ./smith { plan_blows }
 import ./strip { Strip }
 import ./visitor { good_place }
-
-fn blow_at(x: Int, y: Int) -> Blow {
-  Blow { at: Spot { x, y }, force: 100, overtone: :mouth, easing: 1 }
-}
 
 test "the flecks are all different, and cover the disc evenly" {
   homes = pour()

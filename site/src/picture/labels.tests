@@ -1,3 +1,5 @@
+import ./expected { stage_span }
+
 const middle = Point { x: 0.0, y: 0.0 }
 
 // A number is drawn 30 pixels wide and 18 high.
@@ -27,7 +29,7 @@ fn camera_for(width: Side, height: Side, scale: Scale, across: Int, down: Int) -
     height,
     middle_x: F64(width * (50 + across)) / 100.0,
     middle_y: F64(height * (50 + down)) / 100.0,
-    radius: F64(min(width, height) * scale) / 2.14,
+    radius: F64(min(width, height) * scale) / stage_span,
   }
 }
 

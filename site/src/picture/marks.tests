@@ -1,6 +1,4 @@
-fn blow_at(x: Int, y: Int) -> Blow {
-  Blow { at: Spot { x, y }, force: 100, overtone: :mouth, easing: 1 }
-}
+import ../bronze/samples { blow_at }
 
 test "a trail runs from the pour through each move so far, and ends at the fleck" {
   home = Spot { x: 30_000, y: 0 }

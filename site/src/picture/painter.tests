@@ -1,4 +1,5 @@
 import ../bronze/point { Spot }
+import ./expected { night_red }
 
 // Paints a close view of the gong's middle, with every fleck moved out of sight but one.
 fn paint_alone(id: FleckId, fleck: Fleck, sieve: Sieve) -> List<u8> {
@@ -8,8 +9,6 @@ fn paint_alone(id: FleckId, fleck: Fleck, sieve: Sieve) -> List<u8> {
   camera = Camera { width: 100, height: 100, middle_x: 50.0, middle_y: 50.0, radius: 1_500.0 }
   paint(camera, flecks, Light { sieve, trembles, trembles_above: trembles, heat: 0.0 })
 }
-
-const night_red = 13
 
 fn red_at(pixels: [u8], x: Int, y: Int) -> u8 { pixels[4 * (100 * y + x)] }
 

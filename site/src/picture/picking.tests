@@ -5,6 +5,7 @@ import ../bronze/instant { Instant }
 import ../bronze/smith { plan_blows }
 import ../bronze/tremble { Mix }
 import ./camera { Camera }
+import ./expected { night_red }
 import ./painter { Light, paint }
 
 // The painter rounds each fleck's place to a pixel, so this looks at the nine round `point`.
@@ -49,7 +50,7 @@ test "wherever there's paper, the fleck that's picked is the one that shows" {
     scene = Scene { camera, struck, phases, mix, sieve, heat: 0.0 }
     id = fleck_at(point, homes, pairs, blows, scene) else panic("that's on the gong")
     plain = paint(camera, sheet.flecks, Light { ..light, sieve: 0 })
-    if plain.chunks(4).any(pixel => pixel[0] <= 13) {
+    if plain.chunks(4).any(pixel => pixel[0] <= night_red) {
       expect sheet.flecks[id].point().distance_to(point) < 0.007
       continue
     }
