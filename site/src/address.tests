@@ -2,7 +2,7 @@ import random
 import test_tabs { BrowserTab, css, role, wait }
 import ./looking {
   Picture, counts, halo, is_dark, load_page, open_gong, open_to_strike, picture_at, picture_of,
-  strike_middle, wait_for_a_frame, which_blow,
+  strike_middle, the_face, wait_for_a_frame, which_blow,
 }
 
 with test_tabs
@@ -223,7 +223,7 @@ test "the address stops before whichever of the visitor's blows is first, as the
 }
 
 test "a blow that's struck on the finished face leaves the address at that face" {
-  tab = open_to_strike("/?gong=7&blow=364&sieve=67")
+  tab = open_to_strike(the_face)
   strike_middle(tab)
   expect blow_and_hint(tab) == ["Blow 365 of 385", struck_hint]
   expect_address_soon(tab, "gong=7&blow=364&sieve=67")

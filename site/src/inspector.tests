@@ -4,14 +4,16 @@ import ./bronze/casting { cast }
 import ./bronze/flecks { hammered }
 import ./bronze/point { Spot }
 import ./bronze/smith { plan_blows }
-import ./looking { click_at, color_of, gong_radius, is_dark, open_gong, press_at, slide }
+import ./looking {
+  click_at, color_of, desktop, gong_radius, is_dark, open_gong, picture_of, press_at, slide,
+  strike_middle, the_face, verdigris, wait_for_the_zoom, which_blow,
+}
 import ./picture/camera { Camera, to_pixels }
 import ./picture/labels { place_labels }
 
 with test_tabs
 
 const middle = Point { x: 0.0, y: 0.0 }
-const verdigris = TestColor { r: 111, g: 227, b: 200, a: 255 }
 
 fn heading(tab: BrowserTab) -> Text { tab.texts(css(".inspector h2"))[0] }
 
@@ -26,7 +28,7 @@ test "a click zooms to the fleck under it, and lights the blows whose dents it l
   slide(tab, "Blow", 100)
   clicked = Point { x: -0.5, y: 0.3 }
   click_at(tab, clicked)
-  wait(2s)
+  wait_for_the_zoom()
 
   (home, blows) = (chosen_home(tab), plan_blows(cast(3), 3))
   fleck = hammered(home, blows[..100])
@@ -75,6 +77,42 @@ test "a fleck that has barely moved isn't said to have moved 0.0 mm" {
   }
 }
 
+fn expect_untouched(tab: BrowserTab) {
+  expect tab.texts(css(".inspector h2, .history"))
+    == ["Fleck 112", "The hammer never touches this one."]
+  expect tab.count(css(".blows button, .lit")) == 0
+}
+
+test "a fleck that the smith never touches is moved by a visitor's blow, until it's taken back" {
+  set_time_limit(120s)
+  tab = open_gong("/?gong=2&blow=364&sieve=67", desktop)
+  click_at(tab, Point { x: 0.0, y: -10.0 / gong_radius(tab) })
+  expect_untouched(tab)
+  wait_for_the_zoom()
+  tab.click("Show all")
+  tab.click("Strike it yourself")
+  strike_middle(tab)
+  expect which_blow(tab) == "Blow 365 of 383"
+  expect tab.texts(css(".blows button")) == ["365", "372"] and tab.count(css(".lit")) == 2
+  expect tab.texts(css(".history")) == ["1 blow has moved it 0.2 mm, with 1 to come."]
+  tab.click("Take it back")
+  expect_untouched(tab)
+}
+
+test "See the dents draws back from the fleck, and See it close restores the close picture" {
+  set_time_limit(120s)
+  tab = open_gong(the_face, desktop)
+  tab.press_in(css("#gong"), "enter")
+  wait_for_the_zoom()
+  close = picture_of(tab)
+  tab.click("See the dents")
+  wait_for_the_zoom()
+  expect picture_of(tab).colors != close.colors and not tab.is_visible("See the dents")
+  tab.click("See it close")
+  wait_for_the_zoom()
+  expect picture_of(tab) == close and tab.is_visible("See the dents")
+}
+
 test "close up, a click picks the paper that's on top" {
   tab = open_gong()
   tab.click("Freeze")
@@ -121,7 +159,7 @@ test "the canvas has a ray and a ring for each blow that moves the fleck, faint 
 
   // Blows from both sides reach this place, odd and even, and no two of their rays overlap.
   click_at(tab, Point { x: 0.02, y: 0.32 })
-  wait(2s)
+  wait_for_the_zoom()
 
   (home, blows) = (chosen_home(tab), plan_blows(cast(3), 3))
   fleck = hammered(home, blows[..150]).point()
@@ -152,7 +190,7 @@ test "the canvas has a ray and a ring for each blow that moves the fleck, faint 
   }
 
   tab.click("See the dents")
-  wait(2s)
+  wait_for_the_zoom()
   for (blow, line) in nearby {
     radius = (36.0 + 0.24 * F64(blow.force)) / 300.0
     ring = List.filled_by(5, step => blow.at.point().plus(Point.polar(radius, 1.26 * F64(step))))
@@ -165,7 +203,7 @@ fn is_gray(color: TestColor) -> Bool { (color.r - color.b).abs() < 10 }
 test "the trail on the canvas runs from the pour, through each place where the fleck has lain" {
   set_time_limit(120s)
   tab = follow_fleck_4()
-  wait(2s)
+  wait_for_the_zoom()
   tab.resize(1_900, 1_200)
   slide(tab, "Blow", 364)
 
@@ -212,7 +250,7 @@ test "the button, Escape and a new gong each let the fleck go and zoom out, even
       else => tab.click("Any")
     }
 
-    wait(2s)
+    wait_for_the_zoom()
     expect heading(tab) == "One fleck" and is_dark(tab, Point { x: 0.9, y: 0.9 })
   }
 }

@@ -11,13 +11,19 @@ pub data Device {
   height: Int = 760,
   frame_rate: Int = 4,
   has_touch: Bool = false,
+  density: F64 = 1.0,
 }
+
+pub const desktop = Device { width: 1_280, height: 800 }
+
+// The first gong, sieved and staring.
+pub const the_face = "/?gong=7&blow=364&sieve=67"
 
 // No time has passed in this tab, so it shows its first picture.
 pub fn load_page(address: Str, device: Device = Device {}) -> BrowserTab {
   tab = open_blank_tab()
   if device.has_touch { tab.add_touch_screen() }
-  tab.resize(device.width, device.height)
+  tab.resize(device.width, device.height, pixel_ratio: device.density)
   tab.set_frame_rate(device.frame_rate)
   tab.visit(address)
   tab
@@ -29,8 +35,8 @@ pub fn open_gong(address: Str = "/", device: Device = Device {}) -> BrowserTab {
   tab
 }
 
-pub fn open_to_strike(address: Str) -> BrowserTab {
-  tab = open_gong(address)
+pub fn open_to_strike(address: Str, device: Device = Device {}) -> BrowserTab {
+  tab = open_gong(address, device)
   tab.click("Strike it yourself")
   tab
 }
@@ -39,6 +45,8 @@ pub fn wait_for_a_frame() { wait(260ms) }
 
 // For half a second after the smith's last blow, a press is taken for one to stop him.
 pub fn wait_out_the_half_second() { wait(520ms) }
+
+pub fn wait_for_the_zoom() { wait(2s) }
 
 // In pixels, while the whole gong shows.
 pub fn gong_radius(tab: BrowserTab) -> F64 {
@@ -59,6 +67,9 @@ pub fn color_of(tab: BrowserTab, point: Point) -> TestColor {
 }
 
 pub fn is_dark(tab: BrowserTab, point: Point) -> Bool { color_of(tab, point).r == night_red }
+
+// The green of a picked fleck.
+pub const verdigris = TestColor { r: 111, g: 227, b: 200, a: 255 }
 
 // Only the pour's glow lights this place, which is just off the rim.
 pub const halo = Point { x: 0.0, y: 1.04 }

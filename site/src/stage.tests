@@ -1,6 +1,9 @@
-import test_tabs { wait }
+import test_tabs { BrowserTab, css, wait }
 import ./bronze/point { Point }
-import ./looking { color_of, counts, is_dark, open_gong, slide, wait_for_a_frame }
+import ./looking {
+  Device, color_of, counts, desktop, is_dark, open_gong, slide, the_face, verdigris,
+  wait_for_a_frame, wait_for_the_zoom,
+}
 
 with test_tabs
 
@@ -41,4 +44,32 @@ test "a blow flashes one orange ring where it lands, and none on the other side"
       expect orange == if (x, radius) == (0.85, 0.03) { 8 } else { 0 }
     }
   }
+}
+
+fn canvas_size(tab: BrowserTab, side: Str) -> Int {
+  tab.attribute(css("#gong"), side)?.to_int() else panic("the canvas has been painted")
+}
+
+test "a sharp screen gets a sharp canvas, up to 1.4 million pixels, with the same face and flecks" {
+  set_time_limit(120s)
+  phone = Device { width: 390, height: 740, has_touch: true, density: 3.0 }
+  device = each(phone, Device { ..desktop, density: 2.0 })
+  tab = open_gong(the_face, device)
+  if device == phone {
+    expect canvas_size(tab, "width") == 1_170
+  } else {
+    expect 1_386_000 <= canvas_size(tab, "width") * canvas_size(tab, "height") <= 1_414_000
+  }
+
+  expect counts(tab)[0] == 71_534
+  tab.press_in(css("#gong"), "enter")
+  expect tab.is_visible("Fleck 3")
+  wait_for_the_zoom()
+
+  // Its trail crosses the fleck here and there.
+  greens = [0.09, 0.25].map(radius => {
+    ring_round(Point { x: 0.0, y: 0.0 }, radius).count(at => color_of(tab, at) == verdigris)
+  })
+
+  expect greens[0] >= 6 and greens[1] == 0
 }

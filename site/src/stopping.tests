@@ -1,6 +1,8 @@
 // Presses that are meant to stop the smith, and may come too late.
 import test_tabs { BrowserTab, becomes_true, css, wait }
-import ./looking { counts, open_gong, open_to_strike, strike_middle, wait_out_the_half_second }
+import ./looking {
+  counts, open_gong, open_to_strike, strike_middle, the_face, wait_out_the_half_second,
+}
 
 with test_tabs
 
@@ -39,7 +41,7 @@ fn expect_resting_at(tab: BrowserTab, blow: Str) {
 test "a press that's held over the last blow keeps the gong, and the visitor's blow" {
   set_time_limit(120s)
   (button, hand) = (each(gold, play), each(Hand.mouse, Hand.space))
-  tab = open_to_strike("/?gong=7&blow=364&sieve=67")
+  tab = open_to_strike(the_face)
   strike_middle(tab)
   tab.click("Let the smith tune it")
   wait(1_750ms)

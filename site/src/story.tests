@@ -1,7 +1,7 @@
 import test_tabs { css, role, wait }
 import ./looking {
-  counts, listed_beats, open_gong, open_to_strike, picture_of, slide, strike_middle,
-  wait_out_the_half_second,
+  counts, desktop, listed_beats, open_gong, open_to_strike, picture_of, slide, strike_middle,
+  wait_for_the_zoom, wait_out_the_half_second,
 }
 
 with test_tabs
@@ -52,13 +52,13 @@ test "every way to pour leaves the page as a new visit would, but Pour and Any k
   tab.type("Gong number", "42")
   tab.click(button)
   tab.click("Freeze")
-  wait(2s)  // The zoom flies back out.
+  wait_for_the_zoom()
   (words, picture) = (tab.screen(), picture_of(tab))
 
   tab.visit("/?gong={tab.value("Gong number")}")
   tab.type("Sieve", sieve)
   tab.click("Freeze")
-  wait(2s)
+  wait_for_the_zoom()
   expect tab.screen() == words and picture_of(tab) == picture
 }
 
@@ -114,6 +114,24 @@ test "a sieve that's too coarse or too fine for a face says so, and the button p
   tab.click(button)
   wait(3_500ms)
   expect tab.value("Sieve") == "67"
+}
+
+test "a cold disc looks plain, and a sieve is too coarse for a face from 1 to 39" {
+  set_time_limit(120s)
+  tab = open_gong("/?gong=7", desktop)
+  wait(7s)
+  expect tab.texts(role(:status)) == [
+    "It looks like a plain brown disc. But as it rings, some of its flecks tremble far more than the rest.",
+  ]
+
+  for (setting, said, button) in [
+    (1, "The wildest flecks are the first to go.", "Sieve out the trembling"),
+    (39, "The wildest flecks are the first to go.", "Sieve out the trembling"),
+    (40, "The flecks that hold on make a face.", "Let the smith tune it"),
+  ] {
+    tab.type("Sieve", "{setting}")
+    expect tab.texts(role(:status))[0].starts_with(said) and tab.texts(css(".primary")) == [button]
+  }
 }
 
 const worn_away =

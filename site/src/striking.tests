@@ -1,9 +1,9 @@
 import test_tabs { BrowserTab, css, wait }
 import ./bronze/point { Point }
 import ./looking {
-  chalk_places, click_at, color_of, counts, gong_radius, is_ringed, listed_beats, open_gong,
-  open_to_strike, picture_at, slide, strike_middle, wait_for_a_frame, wait_out_the_half_second,
-  which_blow,
+  chalk_places, click_at, color_of, counts, desktop, gong_radius, is_ringed, listed_beats,
+  open_gong, open_to_strike, picture_at, slide, strike_middle, the_face, wait_for_a_frame,
+  wait_for_the_zoom, wait_out_the_half_second, which_blow,
 }
 
 with test_tabs
@@ -116,6 +116,36 @@ test "a blow keeps the earlier pictures, and taking it back restores those that 
   expect which_blow(tab) == "Blow 200 of 364"
 }
 
+fn strike_nose(tab: BrowserTab) {
+  tab.click(css(".layer", showing: "Nose"))
+  strike_middle(tab)
+  expect_blow(tab, 365, 385, "Your blow quickened Nose by 0.499 Hz.")
+  tab.click("All")
+}
+
+test "a strip that keeps its length still shows its own dents, and then the old strip's again" {
+  set_time_limit(120s)
+  tab = open_to_strike(the_face, desktop)
+  tab.click("Freeze")
+  strike_middle(tab)
+  expect_blow(tab, 365, 385, "Your blow quickened Cheeks by 0.500 Hz.")
+  after_cheeks = picture_at(tab, 385)
+
+  slide(tab, "Blow", 364)
+  strike_nose(tab)
+  after_nose = picture_at(tab, 385)
+  expect after_nose.colors != after_cheeks.colors
+
+  tab.click("Take it back")
+  expect which_blow(tab) == "Blow 364 of 385" and picture_at(tab, 385) == after_cheeks
+
+  tab.visit(the_face)
+  tab.click("Strike it yourself")
+  tab.click("Freeze")
+  strike_nose(tab)
+  expect picture_at(tab, 385) == after_nose
+}
+
 test "striking and taking back each stop the smith" {
   tab = open_to_strike("/?gong=7")
   tab.click("Hammer")
@@ -131,7 +161,7 @@ test "striking and taking back each stop the smith" {
 test "a picked fleck stays picked, and lists the visitor's blow" {
   tab = open_gong("/?gong=44")
   tab.press_in(css("#gong"), "enter")
-  wait(2s)
+  wait_for_the_zoom()
   tab.click("Show all")
   tab.type("Blow", "364")
   tab.click(css(".layer", showing: "Lace"))
@@ -257,7 +287,7 @@ test "a click lands under the pointer, and Enter in the middle of a zoomed view"
   tab.click("Freeze")
   if each(false, true) {
     click_at(tab, aim)
-    wait(2s)
+    wait_for_the_zoom()
     tab.click("Strike it yourself")
     strike_middle(tab)
     tab.click("Let it go")
@@ -266,9 +296,23 @@ test "a click lands under the pointer, and Enter in the middle of a zoomed view"
     click_at(tab, aim)
   }
 
-  wait(2s)
+  wait_for_the_zoom()
   for step in 0..4 {
     expect color_of(tab, aim.plus(Point.polar(0.022, 1.57 * F64(step)))).r > 190
     expect color_of(tab, aim.plus(Point.polar(0.05, 1.57 * F64(step)))).r < 160
   }
+}
+
+test "a screen reader is told what Enter does, and hears the line only while the smith rests" {
+  tab = open_gong("/?gong=7&blow=100&sieve=67", desktop)
+  expect tab.name_of(css("#gong")).ends_with("Enter picks a fleck.")
+  tab.click("Strike it yourself")
+  expect tab.name_of(css("#gong")).ends_with("Enter strikes it.")
+  expect tab.texts(css(".inspector .hint"))[0].starts_with("A touch strikes the gong for now.")
+
+  expect tab.attribute(css(".outcome"), "aria-live") == "polite"
+  tab.click("Hammer")
+  expect tab.attribute(css(".outcome"), "aria-live") == "off"
+  tab.click("Rest")
+  expect tab.attribute(css(".outcome"), "aria-live") == "polite"
 }

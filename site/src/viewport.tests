@@ -1,5 +1,5 @@
 import test_tabs { css, wait }
-import ./looking { color_of, open_gong, picture_of, slide, wait_for_a_frame }
+import ./looking { color_of, desktop, open_gong, picture_of, slide, the_face, wait_for_a_frame }
 
 // This is beside the gong while all of it shows.
 const corner = Point { x: 0.8, y: 0.8 }
@@ -28,6 +28,30 @@ test "the wheel, a pinch and the keys each zoom in, and zooming out restores the
     wait_for_a_frame()
     expect picture_of(tab) == whole
   }
+}
+
+test "Zoom in stops at its sixth press, the arrows pan, and Show all restores the face"
+    with test_tabs {
+  set_time_limit(120s)
+  tab = open_gong(the_face, desktop)
+  wait(500ms)  // The blows' flashes fade.
+  whole = picture_of(tab)
+  for press in 1..=6 {
+    tab.click("Zoom in")
+    expect tab.is_disabled("Zoom in") == (press == 6)
+  }
+
+  wait_for_a_frame()
+  close = picture_of(tab)
+  tab.press_in(css("#gong"), "left")
+  wait_for_a_frame()
+  expect picture_of(tab).colors != close.colors
+  tab.press_in(css("#gong"), "right")
+  wait_for_a_frame()
+  expect picture_of(tab) == close
+  tab.click("Show all")
+  wait_for_a_frame()
+  expect picture_of(tab) == whole
 }
 
 test "a flight keeps its goal in sight all the way" {
