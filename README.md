@@ -8,7 +8,7 @@ It's a web page written in Stet. Stet's pages are experimental, and this one has
     stet prove --thorough
     stet test --thorough --scripts    # needs Chromium and Python 3
     stet build slow/every_gong.stet && tmp/every_gong    # after changing the bronze
-    stet build && SITE=site/tmp/site test/playback.py slow/in_step.js    # or the sound
+    stet build && SITE=site/tmp/site slow/in_step.js    # or the sound
 
 ## Using it
 
@@ -92,14 +92,14 @@ The proofs share three gaps:
 **The address keeps your place, and no address breaks the page.**
 - Proved: whatever text is given for the gong, the blow and the sieve, reading it never crashes. Each gives its own number if that's in range, and otherwise gong 7, blow 0 or an open sieve. So an old link is read as its gong, at blow 0 with the sieve open. Any gong, any sieve and any blow up to 364 are read back from their digits.
 - Only tested: splitting an address into those parts, seven mangled ones included, that the page opens there just as a drag would leave it, how the address is spelled, and that it follows within a second.
-- Only tested: the rest of an address. test/whole_address.sh opens eight in Chromium, with various user names, passwords, paths and fragments.
+- Only tested: the rest of an address. test/address_with_user_name.js opens eight in Chromium, with various user names, passwords, paths and fragments.
 
 **A press that's meant to stop the smith never pours a gong or starts him over.**
 - Only tested: both buttons, by a mouse, a finger, the space bar and Enter, pressed in time, across the last blow and at each end of the half second after it.
 
 **Using the page adds nothing to the browser's history.**
 - Checked by the compiler: only the two functions that read and write the address use the browser's address or history. That leaves out links, and the page has none.
-- Only tested: that those two add nothing, and that Back then leaves the page. test/address.sh counts Chromium's history after a fast drag and a pour.
+- Only tested: that those two add nothing, and that Back then leaves the page. test/address_in_real_time.js counts Chromium's history after a fast drag and a pour.
 
 **No fleck is gained or lost.**
 - Proved: there are 100,000 flecks at every blow, each with the home that it was poured at. In every frame, the counts of kept and sieved flecks add up to 100,000.
@@ -126,7 +126,7 @@ The proofs share three gaps:
 
 **The sound is the tones that move the face.** Silence it, Freeze and hiding the tab each quiet it.
 - Proved: while the sound is off no overtone is told to play, and while it's on, just those that shake the face are. Each is given its own beat and phase at that instant.
-- Only tested: that each control passes this on to the speaker, the sound that's made from it, and the hammer's knock. test/playback.py checks which pitches the built page really plays in Chromium. Nobody has listened to it.
+- Only tested: that each control passes this on to the speaker, the sound that's made from it, and the hammer's knock. test/sound.js checks which pitches the built page really plays in Chromium. Nobody has listened to it.
 - Only tested: that the sound stays in step with the face. It's put back in step twice a second. slow/in_step.js checks that it lags by at most 100 ms, once it has settled after a pour, a dropout or a stall. That leaves out the loudspeaker's own delay.
 
 **A fleck lights up every blow that moves it.**
@@ -137,8 +137,8 @@ The proofs share three gaps:
 - Only tested: that a click picks the paper that shows under the pointer, or in a gap a fleck beside it, that its trail is in order and has no other stops, the list in the panel and on the strip, and each ring, ray, stop and number's lozenge of one fleck, which are read off the canvas.
 - Only tested: that every number is on the stage, and clear of the others and of the zoom buttons, for up to 40 numbers on a stage of 290 pixels or more. One that has no room on its ray goes to the nearest clear place, so they gather at the edge if you pan away.
 - Only tested: that the numbers keep off the fleck, its ring and its trail, on a stage of 600 pixels or more. Where there's no room, a number lies over them.
-- Proved: the numbers are drawn after the fleck, its trail, the dents, the flashes and the chalk ring. That their pixels then stay as they were written is only tested, by test/legible.sh, from the widest zoom to the closest.
-- Only tested: that the digits on the canvas are the panel's. test/numbers.sh reads one fleck's as they're written.
+- Proved: the numbers are drawn after the fleck, its trail, the dents, the flashes and the chalk ring. That their pixels then stay as they were written is only tested, by test/legible.js, from the widest zoom to the closest.
+- Only tested: that the digits on the canvas are the panel's. test/numbers.js reads one fleck's as they're written.
 - Checked only by eye: that the digits are legible, and sit on their lozenges.
 
 **A blow flashes where it lands.**
@@ -155,7 +155,7 @@ The proofs share three gaps:
 - Only tested: six shapes of swipe from each slider, in three layouts, with Chromium's emulated touch screen.
 
 **A slider's focus ring shows whole,** wherever its handle is.
-- Only tested: test/focus_ring.sh takes pictures of the strip and the sieve, at both ends and between, in five windows.
+- Only tested: test/focus_ring.js takes pictures of the strip and the sieve, at both ends and between, in five windows.
 
 ## The code
 

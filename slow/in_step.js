@@ -1,5 +1,6 @@
-// Measures how far the built page's real sound lags its picture. test/playback.py runs it. It times
-// things, so it needs a quiet machine.
+#!/usr/bin/env -S python3 test/chromium/run.py
+// Measures how far the built page's real sound lags its picture. It times things, so it needs a
+// quiet machine.
 const mostLagMs = 100;
 const mouthHertz = 440;
 

@@ -1,3 +1,4 @@
+#!/usr/bin/env -S python3 test/chromium/run.py
 // Reads the blow numbers as they're written on the canvas. A page test sees only their pixels.
 const movers = [6, 19, 20, 67, 68, 151, 152, 308, 313, 314, 331, 332];
 

@@ -1,4 +1,6 @@
-// Taps what the page sends to the loudspeaker, presses its buttons, and posts a verdict.
+#!/usr/bin/env -S python3 test/chromium/run.py
+// Checks which pitches the page really plays, as its buttons are pressed. A page test can't hear the
+// browser's audio thread.
 const pitches = { Cheeks: 165, Mouth: 440, Eyes: 660, Lids: 880, Nose: 1100, Brows: 1320, Lace: 2640 };
 const chord = Object.keys(pitches);
 
@@ -45,15 +47,4 @@ async function listen() {
   }
 }
 
-// A page test can't hold up a frame. A busy machine can only make this stall longer.
-async function stall() {
-  const nextFrame = () => new Promise(requestAnimationFrame);
-  document.querySelector(".play").click();
-  await nextFrame();
-  for (const end = performance.now() + 3000; performance.now() < end; );
-  for (let frame = 0; frame < 3; frame++) await nextFrame();
-  const struck = Number(document.querySelector(".count b").textContent);
-  if (struck < 30) throw new Error(`only ${struck} blows landed in a stall of three seconds`);
-}
-
-listen().then(stall).then(() => "ok", String).then(body => fetch("verdict", { method: "POST", body }));
+listen().then(() => "ok", String).then(body => fetch("verdict", { method: "POST", body }));

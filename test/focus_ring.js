@@ -1,3 +1,4 @@
+#!/usr/bin/env -S python3 test/chromium/run.py
 // Looks at the focus ring on each slider's handle. A page test can read only a canvas's pixels.
 const windows = [[1280, 800, false], [390, 800, true], [800, 390, true], [640, 340, true], [960, 450, false]];
 const sliders = [

@@ -1,3 +1,4 @@
+#!/usr/bin/env -S python3 test/chromium/run.py
 // Checks that each blow's number still has, at the end of every frame, the pixels it was written with.
 let poured, written = [];
 const faults = new Set();

@@ -1,9 +1,9 @@
-#!/usr/bin/env python3
-"""Plays the built page in Chromium, in real time, with playback/ear.js listening to its output.
+"""Opens the built page in Chromium, in real time, with one script added to it, and gives its verdict.
 
-A page test has a simulated clock, and can't hear the browser's audio thread. To listen with
-another script, give its path. A script can post a DevTools command to /devtools, one at a time, to
-resize the window or take a picture of it.
+A script names this file on its #! line, and is run from the project's top, with SITE set to the
+built site. It's for what a page test can't do, with its simulated clock and no script of its own.
+The script posts "ok" or its faults to /verdict. It can post a DevTools command to /devtools, one at
+a time, to resize the window or take a picture of it.
 """
 import functools
 import http.server
@@ -19,8 +19,7 @@ import tempfile
 import threading
 
 site = pathlib.Path(os.environ["SITE"])
-usual_ear = pathlib.Path(__file__).parent / "playback" / "ear.js"
-ear = pathlib.Path(sys.argv[1]) if len(sys.argv) > 1 else usual_ear
+script = pathlib.Path(sys.argv[1])
 verdicts = queue.Queue()
 
 
@@ -48,9 +47,9 @@ class Handler(http.server.SimpleHTTPRequestHandler):
     def do_GET(self):
         if self.path.partition("?")[0] in ("/", "/index.html"):
             page = (site / "index.html").read_bytes()
-            self.reply("text/html", page + b'<script src="/ear.js"></script>')
-        elif self.path == "/ear.js":
-            self.reply("text/javascript", ear.read_bytes())
+            self.reply("text/html", page + b'<script src="/script.js"></script>')
+        elif self.path == "/script.js":
+            self.reply("text/javascript", script.read_bytes())
         else:
             super().do_GET()
 

@@ -1,3 +1,4 @@
+#!/usr/bin/env -S python3 test/chromium/run.py
 // Opens a link and drags the strip in real time. A page test can't count the browser's history,
 // see every frame of a load, or meet the browser's limit on changes of address.
 const link = "?gong=311&blow=364&sieve=67";

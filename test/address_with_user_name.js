@@ -1,3 +1,4 @@
+#!/usr/bin/env -S python3 test/chromium/run.py
 // Varies the parts of an address that a page test can't: its user name and password, with its path
 // and fragment. Each address has to open, follow a change, and come back there after a reload.
 const users = ["", "guest@", "guest:gong@", ":gong@", "g%40h%3A:%2F%3F%23%zz@", "gäst:ゴング@"];

@@ -1,2 +1,0 @@
-#!/bin/sh
-exec test/playback.py test/playback/focus_ring.js

@@ -1,2 +1,0 @@
-#!/bin/sh
-exec test/playback.py test/playback/numbers.js

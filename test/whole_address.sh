@@ -1,2 +1,0 @@
-#!/bin/sh
-exec test/playback.py test/playback/whole_address.js
