@@ -3,31 +3,12 @@
 // quiet machine.
 const mostLagMs = 100;
 const mouthHertz = 440;
+const tap = tapSound(1024);
 
-let analyser;
-const connect = AudioNode.prototype.connect;
-AudioNode.prototype.connect = function (to, ...rest) {
-  if (to instanceof AudioDestinationNode) {
-    analyser = new AnalyserNode(this.context, { fftSize: 1024, smoothingTimeConstant: 0 });
-    connect.call(this, analyser);
-  }
-  return connect.call(this, to, ...rest);
-};
-
-const sleep = ms => new Promise(resolve => setTimeout(resolve, ms));
 const sum = numbers => numbers.reduce((total, number) => total + number, 0);
-const mouth = part => document.querySelectorAll(`.layer ${part}`)[1];
+const mouth = part => findAll(`.layer ${part}`)[1];
 
-function press(label) {
-  [...document.querySelectorAll("button")].find(button => button.textContent.includes(label)).click();
-}
-
-function soundOfMouth() {
-  const decibels = new Float32Array(analyser.frequencyBinCount);
-  analyser.getFloatFrequencyData(decibels);
-  const bin = Math.round((mouthHertz * analyser.fftSize) / analyser.context.sampleRate);
-  return 10 ** (decibels[bin] / 10);
-}
+const soundOfMouth = () => 10 ** (tap.decibelsAt([mouthHertz])[0] / 10);
 
 function pictureOfMouth() {
   const canvas = mouth("canvas");
@@ -41,7 +22,7 @@ async function lagMs() {
   const beatMs = 1000 / (high - low);
   const samples = [];
   for (const end = performance.now() + 5 * beatMs; performance.now() < end; ) {
-    await new Promise(requestAnimationFrame);
+    await nextFrame();
     await sleep(0);
     const angle = (2 * Math.PI * performance.now()) / beatMs;
     samples.push({ angle, sound: soundOfMouth(), picture: pictureOfMouth() });
@@ -56,16 +37,17 @@ async function lagMs() {
 }
 
 const upsets = {
-  "the start": () => ["Sieve out", "Hear it ring"].forEach(press),
-  "a pour": () => press("Any"),
+  "the start": async () => {
+    await click("Sieve out");
+    await click("Hear it ring");
+  },
+  "a pour": () => click("Any"),
   "a dropout": async () => {
-    await analyser.context.suspend();
+    await tap.analyser.context.suspend();
     await sleep(150);
-    await analyser.context.resume();
+    await tap.analyser.context.resume();
   },
-  "a stall": () => {
-    for (const end = performance.now() + 1200; performance.now() < end; );
-  },
+  "a stall": () => stall(1200),
 };
 
 async function measure() {
@@ -80,4 +62,4 @@ async function measure() {
   return faults.join("\n") || "ok";
 }
 
-measure().catch(String).then(body => fetch("verdict", { method: "POST", body }));
+giveVerdict(measure);

@@ -3,19 +3,15 @@
 // see every frame of a load, or meet the browser's limit on changes of address.
 const link = "?gong=311&blow=364&sieve=67";
 
-const find = selector => document.querySelector(selector);
-const sleep = ms => new Promise(wake => setTimeout(wake, ms));
-
 async function check() {
   const entries = history.length;
-  do await new Promise(requestAnimationFrame); while (!find(".tally"));
+  do await nextFrame(); while (!find(".tally"));
   const first = `${find(".count").textContent}, ${find(".tally dd").textContent}`;
   if (first !== "Blow 364 of 364, 67,790") return `The first frame says ${first}.`;
 
   // Chromium ignores all but 200 changes of address in ten seconds.
   for (let blow = 1; blow <= 300; blow++) {
-    find(".strip input").value = blow;
-    find(".strip input").dispatchEvent(new Event("input", { bubbles: true }));
+    setValue(".strip input", blow);
     await sleep(0);
   }
   await sleep(1000);
@@ -28,4 +24,4 @@ async function check() {
 }
 
 if (location.search === "") location.replace(link);
-else check().catch(String).then(body => fetch("verdict", { method: "POST", body }));
+else giveVerdict(check);

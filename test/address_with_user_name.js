@@ -14,15 +14,8 @@ const visits = [
   })),
 ];
 
-const find = selector => document.querySelector(selector);
-const sleep = ms => new Promise(wake => setTimeout(wake, ms));
-
-// A fetch is refused if its address has a user name, as a relative one would.
-const report = body => fetch(`${location.origin}/verdict`, { method: "POST", body });
-
 async function expectPlace(place) {
-  for (let tries = 0; tries < 200 && !find(".count"); tries++) await sleep(100);
-  if (!find(".count")) throw "The page is blank.";
+  await pageToOpen();
   const shown = [find("#seed").value, find(".count b").textContent, find("#sieve").value];
   if (`${shown}` !== `${place}`) throw `The page is at ${shown}, and not ${place}.`;
 }

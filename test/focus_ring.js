@@ -7,11 +7,6 @@ const sliders = [
 ];
 const margin = 16;
 
-async function devtools(method, params) {
-  const reply = await fetch("devtools", { method: "POST", body: JSON.stringify({ method, params }) });
-  return reply.json();
-}
-
 // Whatever is off the window comes out blank.
 async function pixelsOf({ left, top, width, height }) {
   const { data } = await devtools("Page.captureScreenshot", { optimizeForSpeed: true });
@@ -49,21 +44,17 @@ async function isRingWhole(slider, handleWidth) {
 }
 
 async function look() {
-  while (!document.querySelector(".strip")) await new Promise(requestAnimationFrame);
-  document.querySelector(".buttons [aria-pressed]").click();  // Freeze
+  await click("Freeze");
   const faults = [];
   for (const [width, height, mobile] of windows) {
-    await devtools("Emulation.setDeviceMetricsOverride", { width, height, mobile, deviceScaleFactor: 1 });
+    await resize(width, height, mobile);
     await devtools("Emulation.setTouchEmulationEnabled", { enabled: mobile });
     for (const { selector, handleWidth, values } of sliders) {
-      const slider = document.querySelector(selector);
       const broken = [];
       for (const value of values) {
-        slider.value = value;
-        slider.dispatchEvent(new Event("input", { bubbles: true }));
         // The counts beside a slider have to settle before the two pictures are taken.
-        for (let frame = 0; frame < 3; frame++) await new Promise(requestAnimationFrame);
-        if (!(await isRingWhole(slider, handleWidth))) broken.push(value);
+        await type(selector, value);
+        if (!(await isRingWhole(find(selector), handleWidth))) broken.push(value);
       }
       if (broken.length) faults.push(`At ${width} by ${height}, ${selector} has a broken ring at ${broken}.`);
     }
@@ -71,4 +62,4 @@ async function look() {
   return faults.join("\n") || "ok";
 }
 
-look().catch(String).then(body => fetch("verdict", { method: "POST", body }));
+giveVerdict(look);

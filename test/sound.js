@@ -3,33 +3,12 @@
 // browser's audio thread.
 const pitches = { Cheeks: 165, Mouth: 440, Eyes: 660, Lids: 880, Nose: 1100, Brows: 1320, Lace: 2640 };
 const chord = Object.keys(pitches);
-
-let analyser;
-const connect = AudioNode.prototype.connect;
-AudioNode.prototype.connect = function (to, ...rest) {
-  if (to instanceof AudioDestinationNode) {
-    analyser = new AnalyserNode(this.context, { fftSize: 8192, smoothingTimeConstant: 0 });
-    connect.call(this, analyser);
-  }
-  return connect.call(this, to, ...rest);
-};
+const tap = tapSound(8192);
 
 // The overtones that can be heard now.
 function sounding() {
-  const decibels = new Float32Array(analyser.frequencyBinCount);
-  analyser.getFloatFrequencyData(decibels);
-  const hertzPerBin = analyser.context.sampleRate / analyser.fftSize;
-  return chord.filter(name => decibels[Math.round(pitches[name] / hertzPerBin)] > -90);
-}
-
-// A busy machine only makes this slower, since it waits for each thing and times nothing.
-async function until(what, find) {
-  for (let tries = 0; tries < 600; tries++) {
-    const found = find();
-    if (found) return found;
-    await new Promise(resolve => setTimeout(resolve, 50));
-  }
-  throw new Error(`gave up waiting for ${what}`);
+  const decibels = tap.decibelsAt(Object.values(pitches));
+  return chord.filter((_, index) => decibels[index] > -90);
 }
 
 async function listen() {
@@ -41,10 +20,10 @@ async function listen() {
     ["The rest", chord.filter(name => name !== "Eyes")],
     ["Silence it", []],
   ]) {
-    const isWanted = button => button.textContent.trim().startsWith(label);
-    (await until(label, () => [...document.querySelectorAll("button")].find(isWanted))).click();
-    await until(`[${wanted}] after ${label}`, () => analyser && `${sounding()}` === `${wanted}`);
+    await click(label);
+    await until(`[${wanted}] after ${label}`, () => tap.analyser && `${sounding()}` === `${wanted}`);
   }
+  return "ok";
 }
 
-listen().then(() => "ok", String).then(body => fetch("verdict", { method: "POST", body }));
+giveVerdict(listen);

@@ -2,8 +2,8 @@
 
 A script names this file on its #! line, and is run from the project's top, with SITE set to the
 built site. It's for what a page test can't do, with its simulated clock and no script of its own.
-The script posts "ok" or its faults to /verdict. It can post a DevTools command to /devtools, one at
-a time, to resize the window or take a picture of it.
+Through helpers.js, the script posts "ok" or its faults to /verdict. It can also post a DevTools
+command to /devtools, one at a time, to resize the window or take a picture of it.
 """
 import functools
 import http.server
@@ -19,7 +19,10 @@ import tempfile
 import threading
 
 site = pathlib.Path(os.environ["SITE"])
-script = pathlib.Path(sys.argv[1])
+scripts = {
+    "/helpers.js": pathlib.Path(__file__).with_name("helpers.js"),
+    "/script.js": pathlib.Path(sys.argv[1]),
+}
 verdicts = queue.Queue()
 
 
@@ -47,9 +50,11 @@ class Handler(http.server.SimpleHTTPRequestHandler):
     def do_GET(self):
         if self.path.partition("?")[0] in ("/", "/index.html"):
             page = (site / "index.html").read_bytes()
-            self.reply("text/html", page + b'<script src="/script.js"></script>')
-        elif self.path == "/script.js":
-            self.reply("text/javascript", script.read_bytes())
+            # These aren't modules, so that they run before the page's own code does.
+            tags = "".join(f'<script src="{path}"></script>' for path in scripts)
+            self.reply("text/html", page + tags.encode())
+        elif self.path in scripts:
+            self.reply("text/javascript", scripts[self.path].read_bytes())
         else:
             super().do_GET()
 
