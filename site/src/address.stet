@@ -3,7 +3,9 @@
 // No file may import Stet's router. It starts by writing the address back without its user name,
 // which a browser refuses, and the page stays blank. A link that's only a query keeps the name.
 import browser
-import ./forge
+import ./clock
+import ./gong
+import ./hammering
 import ./place { Place }
 import ./sifting
 
@@ -11,7 +13,12 @@ import ./sifting
 const time_between_writes = 500ms
 
 // The visitor's own blows aren't in it, so it stops just before them.
-live wanted = Place { seed: forge.seed, blow: forge.last_untouched, sieve: sifting.setting }
+live wanted = Place {
+  seed: gong.seed,
+  blow: hammering.strip.last_untouched(clock.struck),
+  sieve: sifting.setting,
+}
+
 var kept = read()
 
 pub fn read() -> Place {

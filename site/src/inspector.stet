@@ -1,11 +1,14 @@
 // Following one fleck, and the blows that move it.
 import ./bronze/flecks { FleckId, fleck_count, pour }
 import ./bronze/point { Point, radius_in_microns }
-import ./forge
+import ./clock
+import ./gong
+import ./hammering
 import ./picture/easel { Scene }
 import ./picture/marks { LitBlow, Spotlight }
 import ./picture/painter { cut_of }
 import ./picture/picking { fleck_at }
+import ./striking
 import ./viewport
 import ./wording { distance_in_words }
 
@@ -17,14 +20,17 @@ const dents_in_view = 2.6
 var chosen: FleckId? = none
 
 live homes = pour()
-pub live spotlight = @chosen.map(id => Spotlight(@homes[id], cut_of(id), forge.blows, forge.struck))
+
+pub live spotlight =
+  @chosen.map(id => Spotlight(@homes[id], cut_of(id), hammering.blows, clock.struck))
+
 pub live movers: List<Int> = @spotlight?.blows.map(lit => lit.number) else []
-live landed = @movers.filter(number => number <= forge.struck)
+live landed = @movers.filter(number => number <= clock.struck)
 
 // Picks the fleck at this pixel of the stage, if there is one.
 pub fn pick(scene: Scene, x: F64, y: F64) {
   point = viewport.lens.point_at(x, y)
-  choose(fleck_at(point, @homes, forge.pairs, forge.blows, scene) else return)
+  choose(fleck_at(point, @homes, gong.pairs, hammering.blows, scene) else return)
 }
 
 fn choose(id: FleckId) {
@@ -42,7 +48,7 @@ pub fn let_go() {
 }
 
 task let_go_of_the_old_gong {
-  restart on forge.seed
+  restart on gong.seed
 
   let_go()
 }
@@ -55,7 +61,7 @@ pub view Inspector() {
     } else {
       <h2>"One fleck"</h2>
       <p class="hint">
-        if forge.is_striking {
+        if striking.is_on {
           "A touch strikes the gong for now. Stop striking, and a touch will zoom to a single fleck."
         } else {
           "Touch the gong anywhere to zoom to a single fleck, and light up every blow that moves it."
@@ -87,7 +93,7 @@ view History(spotlight: Spotlight) {
         class="plain"
         class.landed={lit.has_landed}
         aria-label="Go to blow {lit.number}"
-        on.click={forge.go_to(lit.number)}
+        on.click={clock.go_to(lit.number)}
       >
         "{lit.number}"
       </button>

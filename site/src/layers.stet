@@ -3,15 +3,17 @@ import browser
 import ./bronze/overtone { Overtone }
 import ./bronze/tremble { Mix }
 import ./bronze/tuning { tones }
-import ./forge
+import ./clock
+import ./gong
+import ./hammering
 import ./picture/thumbnail { Thumbnails, side }
 import ./sifting
 import ./wording { beat_in_words, hertz }
 
-live thumbnails = Thumbnails(forge.pairs)
+live thumbnails = Thumbnails(gong.pairs)
 
 fn listen_to(mix: Mix) {
-  forge.set_mix(mix)
+  gong.set_mix(mix)
 
   // A plain disc has no layers to show.
   if sifting.setting == 0 { sifting.sift() }
@@ -24,7 +26,7 @@ pub view Layers() {
       for overtone in Overtone.all { <li><Layer overtone={overtone}/></li> }
     </ul>
     <div class="choice">
-      if forge.mix.chosen() is some(chosen) {
+      if gong.mix.chosen() is some(chosen) {
         <div class="segmented" role="group" aria-label="What to show">
           <MixButton mix={:only(chosen)} label="Alone"/>
           <MixButton mix={:without(chosen)} label="The rest"/>
@@ -38,23 +40,23 @@ pub view Layers() {
 }
 
 view MixButton(mix: Mix, label: Str) {
-  <button class="small" aria-pressed={forge.mix == mix} on.click={listen_to(mix)}>{label}</button>
+  <button class="small" aria-pressed={gong.mix == mix} on.click={listen_to(mix)}>{label}</button>
 }
 
 view Layer(overtone: Overtone) {
-  live is_chosen = forge.mix.chosen() == overtone
-  live pair = tones(forge.blows, forge.struck, overtone)
+  live is_chosen = gong.mix.chosen() == overtone
+  live pair = tones(hammering.blows, clock.struck, overtone)
 
   <button
     class="plain layer"
-    class.damped={not forge.mix.has(overtone)}
+    class.damped={not gong.mix.has(overtone)}
     aria-pressed={@is_chosen}
     on.click={listen_to(if @is_chosen { :all } else { :only(overtone) })}
   >
     <canvas
       width={side}
       height={side}
-      key={forge.seed}
+      key={gong.seed}
       aria-hidden="true"
       on.mount={await animate(element, overtone)}
     ></canvas>
@@ -67,9 +69,9 @@ view Layer(overtone: Overtone) {
 fn animate(canvas: HTMLCanvasElement, overtone: Overtone) {
   pen = canvas.get_context("2d") else return
   loop {
-    painted = (forge.phases[Int(overtone)], sifting.setting)
-    pixels = @thumbnails.paint(overtone, forge.phases, sifting.setting)
+    painted = (clock.phases[Int(overtone)], sifting.setting)
+    pixels = @thumbnails.paint(overtone, clock.phases, sifting.setting)
     pen.put_image_data(ImageData(Uint8ClampedArray(pixels), side), 0, 0)
-    await until (forge.phases[Int(overtone)], sifting.setting) != painted
+    await until (clock.phases[Int(overtone)], sifting.setting) != painted
   }
 }

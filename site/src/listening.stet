@@ -1,18 +1,20 @@
 // Playing the gong aloud.
 import icons { Icon }
 import ./bronze/voice { cues_at }
-import ./forge
+import ./clock
+import ./gong
+import ./hammering
 import ./speaker { Speaker }
 
 var is_on = false
 
-live is_heard = @is_on and forge.is_running
+live is_heard = @is_on and clock.is_running
 
 // The voice keeps time by itself, but a cue can reach it late, and its clock can stall or drift.
-live half_seconds = forge.now.rung_ms / 500
+live half_seconds = clock.now.rung_ms / 500
 
 // It gets new cues whenever one of these changes.
-live setting = (forge.jumps, forge.struck, @half_seconds, forge.mix, @is_heard, speaker.is_ready)
+live setting = (clock.jumps, clock.struck, @half_seconds, gong.mix, @is_heard, speaker.is_ready)
 
 fn toggle() {
   speaker.switch_on()
@@ -20,18 +22,18 @@ fn toggle() {
 }
 
 task give_cues {
-  var last_blow = forge.struck, last_strike_count = forge.strike_count
+  var last_blow = clock.struck, last_strike_count = hammering.strike_count
   loop {
     sent = @setting
-    has_started_over = forge.pace == :hammering and forge.struck < last_blow
+    has_started_over = clock.pace == :hammering and clock.struck < last_blow
 
     // Taking a blow back may go forward along the strip.
-    has_taken_back = forge.strike_count < last_strike_count
+    has_taken_back = hammering.strike_count < last_strike_count
     is_new_blow =
-      @is_heard and not has_taken_back and (forge.struck > last_blow or has_started_over)
-    force = if is_new_blow { forge.blows[forge.struck - 1].force } else { 0 }
-    (last_blow, last_strike_count) = (forge.struck, forge.strike_count)
-    Speaker.follow(cues_at(forge.blows, forge.now, forge.mix, @is_heard), force)
+      @is_heard and not has_taken_back and (clock.struck > last_blow or has_started_over)
+    force = if is_new_blow { hammering.blows[clock.struck - 1].force } else { 0 }
+    (last_blow, last_strike_count) = (clock.struck, hammering.strike_count)
+    Speaker.follow(cues_at(hammering.blows, clock.now, gong.mix, @is_heard), force)
     await until @setting != sent
   }
 }

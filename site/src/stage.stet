@@ -2,7 +2,9 @@
 import browser
 import extra/gestures
 import extra/zoomable/buttons { Buttons }
-import ./forge
+import ./clock
+import ./gong
+import ./hammering
 import ./inspector
 import ./picture/easel { Easel, Scene }
 import ./picture/marks { Marks }
@@ -12,24 +14,24 @@ import ./viewport
 
 live scene = Scene {
   camera: viewport.lens.sharpened(viewport.density),
-  struck: forge.struck,
-  phases: forge.phases,
-  mix: forge.mix,
+  struck: clock.struck,
+  phases: clock.phases,
+  mix: gong.mix,
   sieve: sifting.setting,
-  heat: forge.heat,
+  heat: clock.heat,
 }
 
 live overlay = Marks {
-  heat: forge.heat,
-  flashes: marks.flashes(forge.blows, forge.now),
+  heat: clock.heat,
+  flashes: marks.flashes(hammering.blows, clock.now),
   spotlight: inspector.spotlight,
   chalk: striking.chalk,
 }
 
-live enter_does = if forge.is_striking { "strikes it" } else { "picks a fleck" }
+live enter_does = if striking.is_on { "strikes it" } else { "picks a fleck" }
 
 fn touch(x: F64, y: F64) {
-  if forge.is_striking { striking.strike(x, y) } else { inspector.pick(@scene, x, y) }
+  if striking.is_on { striking.strike(x, y) } else { inspector.pick(@scene, x, y) }
 }
 
 pub view Stage() {
@@ -38,9 +40,9 @@ pub view Stage() {
   <div class="stage">
     <canvas
       id="gong"
-      key={forge.seed}
+      key={gong.seed}
       class.zoomed={viewport.scale > 1.0}
-      class.armed={forge.is_striking}
+      class.armed={striking.is_on}
       role="img"
       aria-label="The gong. Plus and minus zoom, the arrows move, and Enter {@enter_does}."
       tabindex="0"
@@ -70,18 +72,18 @@ fn animate(canvas: HTMLCanvasElement) {
   pen = canvas.get_context("2d") else return
   measure(canvas)
   ResizeObserver(_ => measure(canvas)).observe(canvas)
-  var blows = forge.blows
-  var gong = Easel(forge.seed, blows)
+  var blows = hammering.blows
+  var easel = Easel(gong.seed, blows)
   var painted: (Scene, Marks)? = none
   loop {
-    if blows != forge.blows {
-      blows = forge.blows
-      gong.set_blows(blows)
+    if blows != hammering.blows {
+      blows = hammering.blows
+      easel.set_blows(blows)
       painted = none
     }
 
     if painted != (@scene, @overlay) {
-      picture = gong.paint(@scene)
+      picture = easel.paint(@scene)
       show(pen, ImageData(Uint8ClampedArray(picture.pixels), @scene.camera.width))
       @overlay.draw(pen, viewport.lens, viewport.density)
       sifting.report(picture.count)

@@ -1,6 +1,9 @@
 // A few words on what's happening, and the one thing to do next.
 import ./bronze/smith
-import ./forge
+import ./clock
+import ./foundry
+import ./gong
+import ./hammering
 import ./listening { Listen }
 import ./sifting
 import ./stopping { Press, StopButton }
@@ -28,30 +31,30 @@ live reached = current_chapter()
 
 fn current_chapter() -> Chapter {
   if sifting.setting == 0 {
-    return if forge.heat > 0.0 { :hot } else { :plain }
+    return if clock.heat > 0.0 { :hot } else { :plain }
   }
 
   if sifting.setting < 40 { return :coarse }
-  if forge.mix is :only(_) { return :layer }
+  if gong.mix is :only(_) { return :layer }
   if sifting.setting > 80 { return :bare }
-  if forge.mix is :without(_) { return :peeled }
-  blow = forge.showing else return :sour
-  if forge.struck == forge.blow_count {
+  if gong.mix is :without(_) { return :peeled }
+  blow = clock.showing else return :sour
+  if clock.struck == hammering.blow_count {
     return if blow.is_visitors() { :tuned_yourself } else { :still }
   }
 
-  if forge.beats.all(beat => beat == 0) { return :lull }
+  if clock.beats.all(beat => beat == 0) { return :lull }
   if blow.is_visitors() { return :struck }
   if is_almost_still() { return :almost_still }
-  if forge.strike_count == 0 { :slowing } else { :mending }
+  if hammering.strike_count == 0 { :slowing } else { :mending }
 }
 
 // Once a visitor's blow has landed, a blow's number says nothing of how lively the face is.
 fn is_almost_still() -> Bool {
-  if forge.blows[..forge.struck].any(blow => blow.is_visitors()) {
-    forge.beats.all(beat => beat <= faint_beat)
+  if hammering.blows[..clock.struck].any(blow => blow.is_visitors()) {
+    clock.beats.all(beat => beat <= faint_beat)
   } else {
-    forge.struck >= smith.blow_count * 3 / 4
+    clock.struck >= smith.blow_count * 3 / 4
   }
 }
 
@@ -76,9 +79,9 @@ live next_step = if @reached == :bare {
   Step.loosen
 } else if @reached is :hot | :plain | :coarse {
   Step.sieve
-} else if forge.pace == :hammering {
+} else if clock.pace == :hammering {
   Step.rest
-} else if forge.struck < forge.blow_count {
+} else if clock.struck < hammering.blow_count {
   Step.tune
 } else {
   Step.pour
@@ -98,11 +101,11 @@ fn take_next_step(press: Press) {
   match @next_step {
     :sieve | :loosen => sifting.sift()
     :tune | :pour if press.is_to_stop => {}
-    :tune => forge.hammer()
-    :rest => forge.rest()
+    :tune => clock.hammer()
+    :rest => clock.rest()
     :pour => {
       sifting.open()
-      forge.pour_another()
+      foundry.pour_another()
     }
   }
 }

@@ -1,26 +1,34 @@
 // The visitor's own hammer, and a line on what the blow that's showing did.
 import icons { Icon }
 import ./bronze/point { Point, Spot }
+import ./bronze/tuning { sourest }
 import ./bronze/visitor { good_place }
-import ./forge
+import ./clock
+import ./gong
+import ./hammering
 import ./picture/marks { chalk_radius }
 import ./viewport
 import ./wording { blow_in_words }
 
-live good_places = forge.pairs.map(good_place)
+pub var is_on = false
 
-pub live chalk: Spot? = if forge.is_striking and forge.beats[Int(forge.target)] > 0 {
-  @good_places[Int(forge.target)]
+// The overtone that the visitor's next blow would work on.
+live target = gong.mix.chosen() else sourest(hammering.blows, clock.struck)
+
+live good_places = gong.pairs.map(good_place)
+
+pub live chalk: Spot? = if @is_on and clock.beats[Int(@target)] > 0 {
+  @good_places[Int(@target)]
 } else {
   none
 }
 
-// The forge's count of jumps and its blow, when one of the visitor's was last refused.
+// The clock's count of jumps and its blow, when one of the visitor's was last refused.
 var refused_at: (Int, Int)? = none
 
 live is_tired = @refused_at is some((jumps, struck))
-  and jumps == forge.jumps
-  and (struck == forge.struck or allow_time_to_read.running)
+  and jumps == clock.jumps
+  and (struck == clock.struck or allow_time_to_read.running)
 
 // A refusal doesn't stop the smith, whose next blow would take the line back at once.
 action allow_time_to_read() {
@@ -33,8 +41,10 @@ action allow_time_to_read() {
 pub fn strike(x: F64, y: F64) {
   point = viewport.lens.point_at(x, y)
   if point.radius() > 1.0 { return }
-  if not forge.strike(landing_place(point)) {
-    @refused_at = (forge.jumps, forge.struck)
+  if hammering.strike(clock.struck, landing_place(point), @target) {
+    clock.go_to(clock.struck + 1)
+  } else {
+    @refused_at = (clock.jumps, clock.struck)
     allow_time_to_read()
   }
 }
@@ -45,21 +55,27 @@ fn landing_place(aim: Point) -> Spot {
   if is_in_ring { center } else { aim.spot() }
 }
 
+fn take_back() {
+  if hammering.take_back() is some(from) { clock.go_to(from) }
+}
+
+pub fn turn_off() { @is_on = false }
+
 pub view Striking() {
   <div class="striking">
     // The smith's blows come too fast to be read aloud.
-    <p class="outcome" aria-live={if forge.pace == :hammering { "off" } else { "polite" }}>
+    <p class="outcome" aria-live={if clock.pace == :hammering { "off" } else { "polite" }}>
       if @is_tired {
         "Your arm is tired. Take a blow back."
-      } else if forge.showing is some(blow) {
+      } else if clock.showing is some(blow) {
         {blow_in_words(blow)}
       }
     </p>
     <div class="arm">
-      <button class="small" aria-pressed={forge.is_striking} on.click={forge.toggle_striking()}>
+      <button class="small" aria-pressed={@is_on} on.click={@is_on = not @is_on}>
         <Icon name={icons.gavel}/> "Strike it yourself"
       </button>
-      <button class="small ghost" disabled={forge.strike_count == 0} on.click={forge.take_back()}>
+      <button class="small ghost" disabled={hammering.strike_count == 0} on.click={take_back()}>
         <Icon name={icons.undo_2}/> "Take it back"
       </button>
     </div>

@@ -1,7 +1,8 @@
 // The blows, as a strip to drag through. Each has a bar as tall as the gong was sour.
 import icons { Icon }
 import ./bronze/blow { Blow }
-import ./forge
+import ./clock
+import ./hammering
 import ./inspector
 import ./slider { Slider }
 import ./stopping { StopButton }
@@ -10,7 +11,7 @@ import ./wording { beat_in_words }
 
 const strip_height = 40.0
 
-live fastest_beat = forge.beats.max() else 0
+live fastest_beat = clock.beats.max() else 0
 
 live verdict = if @fastest_beat == 0 {
   "Every overtone is in tune"
@@ -18,11 +19,11 @@ live verdict = if @fastest_beat == 0 {
   "The sourest overtone {beat_in_words(@fastest_beat)}"
 }
 
-live bar_heights = heights_of(forge.blows)
+live bar_heights = heights_of(hammering.blows)
 
 live visitors_numbers = List
-  .filled_by(forge.blow_count, index => index + 1)
-  .filter(number => forge.blows[number - 1].is_visitors())
+  .filled_by(hammering.blow_count, index => index + 1)
+  .filter(number => hammering.blows[number - 1].is_visitors())
 
 // A visitor can make the gong sourer than it was poured, so the tallest bar may be any of them.
 fn heights_of(blows: [Blow]) -> List<F64> {
@@ -44,33 +45,33 @@ fn bar(number: Int) -> Text {
 fn bars(from: Int, to: Int) -> Text {
   var path = ""
   for index in from..to {
-    if not forge.blows[index].is_visitors() { path.add(bar(index + 1)) }
+    if not hammering.blows[index].is_visitors() { path.add(bar(index + 1)) }
   }
 
   path
 }
 
 // On a short strip, a bar of the usual width would hang off the end.
-live bar_width = min(0.55, 0.003 * F64(forge.blow_count))
+live bar_width = min(0.55, 0.003 * F64(hammering.blow_count))
 
 pub view Timeline() {
   <section class="timeline" aria-label="The hammering">
     <div class="heading">
       <Buttons/>
-      <p class="count">"Blow " <b>"{forge.struck}"</b> " of {forge.blow_count}"</p>
+      <p class="count">"Blow " <b>"{clock.struck}"</b> " of {hammering.blow_count}"</p>
       <p class="verdict hint">{@verdict}</p>
     </div>
     <div class="strip">
       <svg
-        viewBox="0 0 {forge.blow_count} {strip_height}"
+        viewBox="0 0 {hammering.blow_count} {strip_height}"
         preserveAspectRatio="none"
         stroke-width={@bar_width}
         aria-hidden="true"
       >
-        <path class="landed" d={bars(0, forge.struck)}/>
-        <path class="to-come" d={bars(forge.struck, forge.blow_count)}/>
+        <path class="landed" d={bars(0, clock.struck)}/>
+        <path class="to-come" d={bars(clock.struck, hammering.blow_count)}/>
         for number in @visitors_numbers {
-          <g class="visitors" class.later={number > forge.struck}>
+          <g class="visitors" class.later={number > clock.struck}>
             <path d={bar(number)}/>
             <line x1={number} x2={number} y1={strip_height} y2={strip_height}/>
           </g>
@@ -83,10 +84,10 @@ pub view Timeline() {
         class="blow"
         aria-label="Blow"
         min="0"
-        max={forge.blow_count}
-        position={forge.struck}
-        on.slide={forge.go_to(value)}
-        on.grab={forge.stop_the_smith()}
+        max={hammering.blow_count}
+        position={clock.struck}
+        on.slide={clock.go_to(value)}
+        on.grab={clock.stop_the_smith()}
       />
     </div>
     <Striking/>
@@ -94,13 +95,13 @@ pub view Timeline() {
 }
 
 view Buttons() {
-  live is_hammering = forge.pace == :hammering
-  live is_frozen = forge.pace == :frozen
+  live is_hammering = clock.pace == :hammering
+  live is_frozen = clock.pace == :frozen
 
   <div class="buttons">
     <StopButton
       class="small play"
-      on.press={if value.is_to_stop { forge.stop_the_smith() } else { forge.hammer() }}
+      on.press={if value.is_to_stop { clock.stop_the_smith() } else { clock.hammer() }}
     >
       if @is_hammering {
         <Icon name={icons.pause}/> "Rest"
@@ -111,23 +112,23 @@ view Buttons() {
     <button
       class="small ghost icon"
       aria-label="Previous blow"
-      disabled={forge.struck == 0}
-      on.click={forge.go_to(forge.struck - 1)}
+      disabled={clock.struck == 0}
+      on.click={clock.go_to(clock.struck - 1)}
     >
       <Icon name={icons.chevron_left}/>
     </button>
     <button
       class="small ghost icon"
       aria-label="Next blow"
-      disabled={forge.struck == forge.blow_count}
-      on.click={forge.go_to(forge.struck + 1)}
+      disabled={clock.struck == hammering.blow_count}
+      on.click={clock.go_to(clock.struck + 1)}
     >
       <Icon name={icons.chevron_right}/>
     </button>
     <button
       class="small ghost"
       aria-pressed={@is_frozen}
-      on.click={if @is_frozen { forge.rest() } else { forge.freeze() }}
+      on.click={if @is_frozen { clock.rest() } else { clock.freeze() }}
     >
       <Icon name={icons.snowflake}/> "Freeze"
     </button>
