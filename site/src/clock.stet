@@ -1,6 +1,7 @@
 // Which blow is showing, and how time passes from there.
 import browser
 import ./address
+import ./bronze/blow { Blow }
 import ./bronze/instant { Instant, poured }
 import ./bronze/overtone { Overtone }
 import ./bronze/tuning { beat, ms_per_blow }
@@ -15,7 +16,16 @@ pub var pace = Pace.ringing
 var is_hidden = false
 
 // How often `now` has been set, rather than left to run.
-pub var jumps = 0
+var jumps = 0
+
+// Whether the blow that's showing was reached by its landing, rather than by going back to it.
+var has_landed = false
+
+// Where the clock stood, for asking later what has happened since. It changes at each jump, and as
+// each blow lands.
+pub type Reading { jumps: Int, struck: Size }
+
+pub live reading = Reading { jumps: @jumps, struck: @struck }
 
 pub live struck = @now.struck
 pub live showing = hammering.blows.get(@struck - 1)
@@ -28,29 +38,47 @@ pub live is_running = @pace != :frozen and not @is_hidden
 
 // The proof that the smith works in time starts from this.
 tested claim if @pace == :hammering {
-  @now.rung_ms < ms_per_blow and @now.struck < hammering.blow_count
+  @now.rung_ms < ms_per_blow and @now.struck < hammering.strip_length
 }
 
 // The gong never glows while he works.
 tested claim if @pace == :hammering { @heat == 0.0 }
 
-pub fn start_over() {
-  @now = poured
+pub fn has_jumped_since(earlier: Reading) -> Bool { @jumps != earlier.jumps }
+
+// The blow that's showing, if it has landed since then.
+pub fn landed_since(earlier: Reading) -> Blow? {
+  if @has_landed and @reading != earlier { @showing } else { none }
+}
+
+fn jump(to: Instant, is_landing: Bool) {
+  @now = to
   @jumps += 1
-  @pace = :ringing
+  @has_landed = is_landing
+}
+
+pub fn start_over() {
+  jump(poured, is_landing: false)
+  rest()
 }
 
 // The gong rings afresh from that blow, so it looks just as it did when the blow first landed.
 pub fn go_to(blow: Size) {
-  @now = Instant { struck: blow }
-  @jumps += 1
+  jump(Instant { struck: blow }, is_landing: blow > @struck)
+  stop_the_smith()
+}
+
+// The same, but it never counts as a landing, even if that blow is further along the strip.
+pub fn return_to(blow: Size) {
+  jump(Instant { struck: blow }, is_landing: false)
   stop_the_smith()
 }
 
 pub fn hammer() {
-  @now.take_up_hammer(hammering.blow_count)
-  @jumps += 1
-  if @struck < hammering.blow_count { @pace = :hammering } else { finish() }
+  var next = copy @now
+  next.take_up_hammer(hammering.strip_length)
+  jump(next, is_landing: true)
+  if @struck < hammering.strip_length { @pace = :hammering } else { finish() }
 }
 
 // The smith has landed the last blow.
@@ -79,10 +107,15 @@ task keep_time {
   loop {
     frame = await next_frame_ms()
     passed = max(frame - last_frame, 0)
-    if @pace == :hammering { @now.hammer(passed, hammering.blow_count) } else { @now.ring(passed) }
-    if @pace == :hammering and @struck == hammering.blow_count { finish() }
+    if @pace == :hammering { work(passed) } else { @now.ring(passed) }
     last_frame = frame
   }
+}
+
+// `hammer` has set `has_landed`, which holds for each blow that follows here.
+fn work(ms: Size) {
+  @now.hammer(ms, hammering.strip_length)
+  if @struck == hammering.strip_length { finish() }
 }
 
 fn next_frame_ms() -> Int { (await Window.next_frame()).to_int_clamped() }

@@ -40,7 +40,7 @@ pub view Foundry() {
     <p class="hint">
       if @wanted is none {
         "Gongs are numbered from 1 to {last_seed}."
-      } else if hammering.strike_count > 0 {
+      } else if hammering.has_visitors_blow {
         "Your own blows aren't kept. The address stops just before them."
       } else {
         "Every number hides a different face. The address keeps your place."

@@ -13,8 +13,9 @@ var strikes: List<Strike> = []
 live smiths_strip = Strip(gong.pairs, gong.seed)
 pub live strip = @strikes.last()?.strip else @smiths_strip
 pub live blows = @strip.blows
-pub live blow_count = @blows.size
-pub live strike_count = @strikes.size
+pub live strip_length = @blows.size
+pub live has_visitors_blow = @blows.any(blow => blow.is_visitors())
+pub live can_take_back = not @strikes.is_empty()
 
 // Returns false, and changes nothing, if the visitor's arm is tired.
 pub fn strike(from: Size, at: Spot, overtone: Overtone) -> Bool {

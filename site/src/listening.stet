@@ -14,7 +14,7 @@ live is_heard = @is_on and clock.is_running
 live half_seconds = clock.now.rung_ms / 500
 
 // It gets new cues whenever one of these changes.
-live setting = (clock.jumps, clock.struck, @half_seconds, gong.mix, @is_heard, speaker.is_ready)
+live setting = (clock.reading, @half_seconds, gong.mix, @is_heard, speaker.is_ready)
 
 fn toggle() {
   speaker.switch_on()
@@ -22,17 +22,11 @@ fn toggle() {
 }
 
 task give_cues {
-  var last_blow = clock.struck, last_strike_count = hammering.strike_count
+  var cued_at = clock.reading
   loop {
     sent = @setting
-    has_started_over = clock.pace == :hammering and clock.struck < last_blow
-
-    // Taking a blow back may go forward along the strip.
-    has_taken_back = hammering.strike_count < last_strike_count
-    is_new_blow =
-      @is_heard and not has_taken_back and (clock.struck > last_blow or has_started_over)
-    force = if is_new_blow { hammering.blows[clock.struck - 1].force } else { 0 }
-    (last_blow, last_strike_count) = (clock.struck, hammering.strike_count)
+    force = if @is_heard and clock.landed_since(cued_at) is some(blow) { blow.force } else { 0 }
+    cued_at = clock.reading
     Speaker.follow(cues_at(hammering.blows, clock.now, gong.mix, @is_heard), force)
     await until @setting != sent
   }

@@ -1,12 +1,12 @@
 // The visitor's place, and how an address spells it.
 import ./bronze/sieve { Sieve }
-import ./bronze/smith { blow_count }
+import ./bronze/smith { own_plan_length }
 
 pub const last_seed = 9_999
 pub type Seed = Int where 1 <= it <= last_seed
 
 // An address opens the smith's own plan, so it can't name a blow past the end of that.
-type BlowNumber = Int where 0 <= it <= blow_count
+type BlowNumber = Int where 0 <= it <= own_plan_length
 
 pub data Place { seed: Seed, blow: BlowNumber, sieve: Sieve }
 
@@ -21,7 +21,7 @@ pub fn Place.read(gong: Str?, blow: Str?, sieve: Str?) -> Place {
 
   Place {
     seed: number_in(gong, 1, last_seed) else 7,
-    blow: number_in(blow, 0, blow_count) else 0,
+    blow: number_in(blow, 0, own_plan_length) else 0,
     sieve: number_in(sieve, 0, 100) else 0,
   }
 }

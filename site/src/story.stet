@@ -39,14 +39,14 @@ fn current_chapter() -> Chapter {
   if sifting.setting > 80 { return :bare }
   if gong.mix is :without(_) { return :peeled }
   blow = clock.showing else return :sour
-  if clock.struck == hammering.blow_count {
+  if clock.struck == hammering.strip_length {
     return if blow.is_visitors() { :tuned_yourself } else { :still }
   }
 
   if clock.beats.all(beat => beat == 0) { return :lull }
   if blow.is_visitors() { return :struck }
   if is_almost_still() { return :almost_still }
-  if hammering.strike_count == 0 { :slowing } else { :mending }
+  if hammering.has_visitors_blow { :mending } else { :slowing }
 }
 
 // Once a visitor's blow has landed, a blow's number says nothing of how lively the face is.
@@ -54,7 +54,7 @@ fn is_almost_still() -> Bool {
   if hammering.blows[..clock.struck].any(blow => blow.is_visitors()) {
     clock.beats.all(beat => beat <= faint_beat)
   } else {
-    clock.struck >= smith.blow_count * 3 / 4
+    clock.struck >= smith.own_plan_length * 3 / 4
   }
 }
 
@@ -81,7 +81,7 @@ live next_step = if @reached == :bare {
   Step.sieve
 } else if clock.pace == :hammering {
   Step.rest
-} else if clock.struck < hammering.blow_count {
+} else if clock.struck < hammering.strip_length {
   Step.tune
 } else {
   Step.pour

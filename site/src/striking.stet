@@ -23,12 +23,12 @@ pub live chalk: Spot? = if @is_on and clock.beats[Int(@target)] > 0 {
   none
 }
 
-// The clock's count of jumps and its blow, when one of the visitor's was last refused.
-var refused_at: (Int, Int)? = none
+// When one of the visitor's blows was last refused.
+var refused_at: clock.Reading? = none
 
-live is_tired = @refused_at is some((jumps, struck))
-  and jumps == clock.jumps
-  and (struck == clock.struck or allow_time_to_read.running)
+live is_tired = @refused_at is some(refusal)
+  and not clock.has_jumped_since(refusal)
+  and (clock.landed_since(refusal) is none or allow_time_to_read.running)
 
 // A refusal doesn't stop the smith, whose next blow would take the line back at once.
 action allow_time_to_read() {
@@ -44,7 +44,7 @@ pub fn strike(x: F64, y: F64) {
   if hammering.strike(clock.struck, landing_place(point), @target) {
     clock.go_to(clock.struck + 1)
   } else {
-    @refused_at = (clock.jumps, clock.struck)
+    @refused_at = clock.reading
     allow_time_to_read()
   }
 }
@@ -56,7 +56,7 @@ fn landing_place(aim: Point) -> Spot {
 }
 
 fn take_back() {
-  if hammering.take_back() is some(from) { clock.go_to(from) }
+  if hammering.take_back() is some(from) { clock.return_to(from) }
 }
 
 pub fn turn_off() { @is_on = false }
@@ -75,7 +75,7 @@ pub view Striking() {
       <button class="small" aria-pressed={@is_on} on.click={@is_on = not @is_on}>
         <Icon name={icons.gavel}/> "Strike it yourself"
       </button>
-      <button class="small ghost" disabled={hammering.strike_count == 0} on.click={take_back()}>
+      <button class="small ghost" disabled={not hammering.can_take_back} on.click={take_back()}>
         <Icon name={icons.undo_2}/> "Take it back"
       </button>
     </div>

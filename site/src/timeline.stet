@@ -22,7 +22,7 @@ live verdict = if @fastest_beat == 0 {
 live bar_heights = heights_of(hammering.blows)
 
 live visitors_numbers = List
-  .filled_by(hammering.blow_count, index => index + 1)
+  .filled_by(hammering.strip_length, index => index + 1)
   .filter(number => hammering.blows[number - 1].is_visitors())
 
 // A visitor can make the gong sourer than it was poured, so the tallest bar may be any of them.
@@ -52,24 +52,24 @@ fn bars(from: Int, to: Int) -> Text {
 }
 
 // On a short strip, a bar of the usual width would hang off the end.
-live bar_width = min(0.55, 0.003 * F64(hammering.blow_count))
+live bar_width = min(0.55, 0.003 * F64(hammering.strip_length))
 
 pub view Timeline() {
   <section class="timeline" aria-label="The hammering">
     <div class="heading">
       <Buttons/>
-      <p class="count">"Blow " <b>"{clock.struck}"</b> " of {hammering.blow_count}"</p>
+      <p class="count">"Blow " <b>"{clock.struck}"</b> " of {hammering.strip_length}"</p>
       <p class="verdict hint">{@verdict}</p>
     </div>
     <div class="strip">
       <svg
-        viewBox="0 0 {hammering.blow_count} {strip_height}"
+        viewBox="0 0 {hammering.strip_length} {strip_height}"
         preserveAspectRatio="none"
         stroke-width={@bar_width}
         aria-hidden="true"
       >
         <path class="landed" d={bars(0, clock.struck)}/>
-        <path class="to-come" d={bars(clock.struck, hammering.blow_count)}/>
+        <path class="to-come" d={bars(clock.struck, hammering.strip_length)}/>
         for number in @visitors_numbers {
           <g class="visitors" class.later={number > clock.struck}>
             <path d={bar(number)}/>
@@ -84,7 +84,7 @@ pub view Timeline() {
         class="blow"
         aria-label="Blow"
         min="0"
-        max={hammering.blow_count}
+        max={hammering.strip_length}
         position={clock.struck}
         on.slide={clock.go_to(value)}
         on.grab={clock.stop_the_smith()}
@@ -120,7 +120,7 @@ view Buttons() {
     <button
       class="small ghost icon"
       aria-label="Next blow"
-      disabled={clock.struck == hammering.blow_count}
+      disabled={clock.struck == hammering.strip_length}
       on.click={clock.go_to(clock.struck + 1)}
     >
       <Icon name={icons.chevron_right}/>

@@ -37,29 +37,29 @@ pub fn Instant.ring(edit self, ms: Size) {
 }
 
 // The smith takes up his hammer, and lands the next blow at once, or the first if there's none.
-pub fn Instant.take_up_hammer(edit self, blow_count: Size) {
-  require @struck <= blow_count, blow_count > 0
-  claim @struck == old @struck % blow_count + 1 and @rung_ms == 0
+pub fn Instant.take_up_hammer(edit self, strip_length: Size) {
+  require @struck <= strip_length, strip_length > 0
+  claim @struck == old @struck % strip_length + 1 and @rung_ms == 0
 
   // The hammer chills a hot gong, and never heats a cold one.
   claim @heat() == 0.0
 
-  self = Instant { struck: if @struck == blow_count { 1 } else { @struck + 1 } }
+  self = Instant { struck: if @struck == strip_length { 1 } else { @struck + 1 } }
 }
 
 // Time passes while the smith works.
-pub fn Instant.hammer(edit self, ms: Size, blow_count: Size) {
-  require @struck <= blow_count
+pub fn Instant.hammer(edit self, ms: Size, strip_length: Size) {
+  require @struck <= strip_length
 
   // A rest isn't made up for by a burst of blows.
   claim if old @rung_ms < ms_per_blow { 0 <= @struck - old @struck <= ms.ceil_div(100) }
 
   // No time is lost between blows, however the frames fall.
   claim @struck * ms_per_blow + @rung_ms == old @struck * ms_per_blow + old @rung_ms + ms
-  claim @struck == blow_count or @rung_ms < ms_per_blow
+  claim @struck == strip_length or @rung_ms < ms_per_blow
 
   rung_ms = @rung_ms + ms
-  landed = min(rung_ms / ms_per_blow, blow_count - @struck)
+  landed = min(rung_ms / ms_per_blow, strip_length - @struck)
   self = Instant { struck: @struck + landed, rung_ms: rung_ms - landed * ms_per_blow }
 }
 

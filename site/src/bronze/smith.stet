@@ -9,14 +9,16 @@ import ./shape { Probe }
 import ./tuning { beat }
 
 const round_count = 26
-pub const blow_count = 364
+
+// How many blows he lands when he works alone.
+pub const own_plan_length = 364
 
 // When he plans afresh, each blow mends this many millihertz, or else all that's left.
 const fresh_easing = 25
 
 // In each round every overtone gets two blows, one on each side to keep the gong even.
 pub fn plan_blows(pairs: [Pair], seed: Int) -> List<Blow> {
-  claim result.size == blow_count
+  claim result.size == own_plan_length
   claim every blow in result { not blow.is_visitors() }
 
   var rng = random.stream(seed, 100)
