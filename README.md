@@ -98,8 +98,8 @@ The proofs share three gaps:
 - Only tested: both buttons, by a mouse, a finger, the space bar and Enter, pressed in time, across the last blow and at each end of the half second after it.
 
 **Using the page adds nothing to the browser's history.**
-- Checked by the compiler: only the two functions that read and write the address use the browser's address or history. That leaves out links, and the page has none.
-- Only tested: that those two add nothing, and that Back then leaves the page. test/address_in_real_time.js counts Chromium's history after a fast drag and a pour.
+- Checked by the compiler: the page has no links, and all that it asks of the browser's history is to replace the address. That leaves out the one line that reads the address.
+- Only tested: that this line and the replacing add nothing, and that Back then leaves the page. test/address_in_real_time.js counts Chromium's history after a fast drag and a pour.
 
 **No fleck is gained or lost.**
 - Proved: there are 100,000 flecks at every blow, each with the home that it was poured at. In every frame, the counts of kept and sieved flecks add up to 100,000.
@@ -161,6 +161,6 @@ The proofs share three gaps:
 
 - site/src/bronze/ has the model and its claims, with no vars or views. Start with tuning.stet and tremble.stet, and strip.stet for your blows.
 - site/src/picture/ turns that into pixels. easel.stet, and what it calls, runs as Wasm.
-- site/src/ has the page. gong.stet, hammering.stet and clock.stet hold its state, and each panel has a file and page tests. address.stet keeps the address, by the rules in place.stet. slider.stet and stopping.stet decide what a touch or a press is meant for. timing.tests has the plain model of the beats.
+- site/src/ has the page. gong.stet, hammering.stet and clock.stet hold its state, and each panel has a file and page tests. bookmarking.stet keeps the address, by the rules in place.stet. slider.stet and stopping.stet decide what a touch or a press is meant for. timing.tests has the plain model of the beats.
 
 The page uses Stet's look, icons, dialog and extra/gestures, and the zoom rules and buttons of extra/zoomable. It leaves out the `Zoomable` view, which enlarges a finished picture, since the flecks have to be painted again at each scale. It also leaves out extra/data_table, since the overtones are seven toggle buttons, with nothing to sort or filter, and Stet's router, which can't start at an address that has a user name.

@@ -14,8 +14,10 @@ const config = site.Config { base: "./", wasm: ["site/src/picture/easel"] }
 
 with Speaker = BrowserSpeaker {}
 
-// Using the page adds nothing to the browser's history. Only these two go near it.
-claim never uses Nav except [address.read, address.write]
+// Using the page adds nothing to the browser's history. It only reads the address and replaces it,
+// and does each in one place.
+claim never uses Nav except [address.query, Nav.replace]
+claim never uses Nav except [address.query, address.write]
 
 view Page() {
   <main class="dark" on.keydown.escape={inspector.let_go()}>

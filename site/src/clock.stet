@@ -11,7 +11,7 @@ import ./reaction
 // The gong rings on while the smith rests, unless time itself is frozen.
 pub type Pace = ringing | hammering | frozen
 
-pub var now = Instant { struck: address.read().blow }
+pub var now = Instant { struck: address.opened_at.blow }
 pub var pace = Pace.ringing
 var is_hidden = false
 

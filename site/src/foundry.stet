@@ -1,6 +1,6 @@
 // Pouring a gong, and choosing which.
 import icons { Icon }
-import ./address
+import ./bookmarking
 import ./clock
 import ./gong
 import ./hammering
@@ -12,7 +12,10 @@ fn pour(seed: Seed) {
   hammering.start_over()
   clock.start_over()
   striking.turn_off()
-  address.write()
+
+  // The address follows only a change of place, and pouring the same gong again may make none. But
+  // a pour always leaves its gong's own link there, so "/" becomes "/?gong=7".
+  bookmarking.write_now()
 }
 
 pub fn pour_another() {

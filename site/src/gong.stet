@@ -4,7 +4,7 @@ import ./bronze/casting { cast }
 import ./bronze/tremble { Mix }
 import ./place { Seed }
 
-pub var seed: Seed = address.read().seed
+pub var seed: Seed = address.opened_at.seed
 pub var mix = Mix.all
 
 pub live pairs = cast(@seed)

@@ -7,7 +7,7 @@ import ./slider { Slider }
 // The mask is at its best about here.
 const revealing: Sieve = 67
 
-pub var setting: Sieve = address.read().sieve
+pub var setting: Sieve = address.opened_at.sieve
 var counted = Tally { kept: fleck_count, sieved: 0 }
 
 pub fn report(count: Tally) { @counted = count }
