@@ -1,13 +1,14 @@
 // Following one fleck, and the blows that move it.
 import ./bronze/flecks { FleckId, fleck_count, pour }
+import ./bronze/journey { Journey }
 import ./bronze/point { Point, radius_in_microns }
 import ./clock
 import ./gong
 import ./hammering
 import ./picture/easel { Scene }
-import ./picture/marks { LitBlow, Spotlight }
 import ./picture/painter { cut_of }
 import ./picture/picking { fleck_at }
+import ./picture/spotlight { Spotlight }
 import ./striking
 import ./viewport
 import ./wording { distance_in_words }
@@ -21,10 +22,12 @@ var chosen: FleckId? = none
 
 live homes = pour()
 
-pub live spotlight =
-  @chosen.map(id => Spotlight(@homes[id], cut_of(id), hammering.blows, clock.struck))
+pub live spotlight = @chosen.map(id => Spotlight {
+  journey: Journey(@homes[id], hammering.blows, clock.struck),
+  cut: cut_of(id),
+})
 
-pub live movers: List<Int> = @spotlight?.blows.map(lit => lit.number) else []
+pub live movers: List<Int> = @spotlight?.journey.blows.map(lit => lit.number) else []
 live landed = @movers.filter(number => number <= clock.struck)
 
 // Picks the fleck at this pixel of the stage, if there is one.
@@ -39,7 +42,7 @@ fn choose(id: FleckId) {
 }
 
 fn look_from(scale: F64) {
-  if @spotlight is some(spotlight) { viewport.fly_to(spotlight.at, scale) }
+  if @spotlight is some(spotlight) { viewport.fly_to(spotlight.journey.at, scale) }
 }
 
 pub fn let_go() {
@@ -57,7 +60,7 @@ pub view Inspector() {
   <section class="inspector" tabindex="-1">
     if @chosen is some(id) and @spotlight is some(spotlight) {
       <h2>"Fleck {(id + 1).with_commas()}"</h2>
-      <History spotlight={spotlight}/>
+      <History journey={spotlight.journey}/>
     } else {
       <h2>"One fleck"</h2>
       <p class="hint">
@@ -72,8 +75,8 @@ pub view Inspector() {
   </section>
 }
 
-view History(spotlight: Spotlight) {
-  live millimeters = spotlight.at.distance_to(spotlight.trail[0]) * F64(radius_in_microns) / 1_000.0
+view History(journey: Journey) {
+  live millimeters = journey.at.distance_to(journey.trail[0]) * F64(radius_in_microns) / 1_000.0
   live to_come = @movers.size - @landed.size
   live is_close = viewport.scale > 8.0
 
@@ -88,7 +91,7 @@ view History(spotlight: Spotlight) {
     }
   </p>
   <div class="blows">
-    for lit in spotlight.blows key lit.number {
+    for lit in journey.blows key lit.number {
       <button
         class="plain"
         class.landed={lit.has_landed}

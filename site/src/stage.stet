@@ -7,6 +7,7 @@ import ./gong
 import ./hammering
 import ./inspector
 import ./picture/easel { Easel, Scene }
+import ./picture/glowing { flashes }
 import ./picture/marks { Marks }
 import ./sifting
 import ./striking
@@ -23,7 +24,7 @@ live scene = Scene {
 
 live overlay = Marks {
   heat: clock.heat,
-  flashes: marks.flashes(hammering.blows, clock.now),
+  flashes: flashes(hammering.blows, clock.now),
   spotlight: inspector.spotlight,
   chalk: striking.chalk,
 }

@@ -6,7 +6,7 @@ import ./bronze/visitor { good_place }
 import ./clock
 import ./gong
 import ./hammering
-import ./picture/marks { chalk_radius }
+import ./picture/chalk { chalk_radius }
 import ./viewport
 import ./wording { blow_in_words }
 

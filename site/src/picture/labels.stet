@@ -1,7 +1,13 @@
-// Where the numbers of a fleck's blows go on the stage.
+// The numbers of a picked fleck's blows, and where they go on the stage.
+import browser
+import ../bronze/journey { Journey, LitBlow }
 import ../bronze/point { Point }
 import ./camera { Camera, Pixel }
-import ./paper { fleck_reach }
+import ./pen { night, verdigris }
+import ./spotlight { ring_radius, stop_radius }
+
+// A small stage has no room for more, so only a fleck's first blows are numbered.
+const most_numbers = 40
 
 // The room that a number takes, with a gap round it.
 const width = 32
@@ -11,12 +17,43 @@ const height = 20
 const buttons_width = 112.0
 const buttons_height = 40.0
 
-// The ring round the picked fleck, and the dot at each stop of its trail, in pixels.
-pub fn ring_radius(camera: Camera) -> F64 { fleck_reach * camera.radius + 6.0 }
-pub fn stop_radius(camera: Camera) -> F64 { 0.0003 * camera.radius }
-
 // All that's within `margin` of the box between two corners.
 data Patch { from: Pixel, to: Pixel, margin: F64 }
+
+pub fn draw_numbers(pen: CanvasRenderingContext2D, camera: Camera, journey: Journey) {
+  spec first_forty = journey.blows[..min(journey.blows.size, 40)]
+  claim every lit in first_forty { draw_number(lit: lit) called }
+
+  // Each number goes in the place that was found for its own dent.
+  claim before place_labels(_, fleck, trail, dents) {
+    identical(fleck, journey.at)
+      and identical(trail, journey.trail)
+      and identical(dents, first_forty.map(lit => lit.blow.at.point()))
+  }
+
+  claim before draw_number(_, place, lit) {
+    any place_labels returned places {
+      any index in 0..first_forty.size {
+        lit == first_forty[index] and identical(place, places[index])
+      }
+    }
+  }
+
+  numbered = journey.blows[..min(journey.blows.size, most_numbers)]
+  places = place_labels(camera, journey.at, journey.trail, numbered.map(lit => lit.blow.at.point()))
+  for index, lit in numbered { draw_number(pen, places[index], lit) }
+}
+
+fn draw_number(pen: CanvasRenderingContext2D, place: Pixel, lit: LitBlow) {
+  pen.begin_path()
+  pen.round_rect(place.0 - 15.0, place.1 - 9.0, 30, 18, 9)
+  pen.fill_style = if lit.has_landed { verdigris(1.0) } else { night(0.85) }
+  pen.fill()
+  pen.fill_style = if lit.has_landed { night(1.0) } else { verdigris(1.0) }
+  pen.font = "600 11px system-ui, sans-serif"
+  pen.text_align = :center
+  pen.fill_text("{lit.number}", place.0, place.1 + 4.0, max_width: 26)
+}
 
 // Returns the middle of each dent's number.
 pub fn place_labels(camera: Camera, fleck: Point, trail: [Point], dents: [Point]) -> List<Pixel> {
