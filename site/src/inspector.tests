@@ -9,7 +9,7 @@ import ./looking {
   strike_middle, the_face, verdigris, wait_for_the_zoom, which_blow,
 }
 import ./picture/camera { Camera, to_pixels }
-import ./picture/labels { place_labels }
+import ./picture/numbers { lay_out }
 
 with test_tabs
 
@@ -184,7 +184,7 @@ test "the canvas has a ray and a ring for each blow that moves the fleck, faint 
   numbered = nearby.filter(near => near.1 != :missing)
   dents = numbered.map(near => near.0.at.point())
   trail = [0, 5, 95, 96].map(blow => hammered(home, blows[..blow]).point())
-  for index, (x, y) in place_labels(close_up_on(tab, fleck), fleck, trail, dents) {
+  for index, (x, y) in lay_out(close_up_on(tab, fleck), fleck, trail, dents) {
     color = tab.color_at(css("#gong"), x, y - 7.0)
     expect if numbered[index].1 == :bright { color == verdigris } else { color.g < 30 }
   }

@@ -5,7 +5,7 @@ import ../bronze/point { Point, Spot, to_radii }
 import ./camera { Camera }
 import ./chalk { draw_chalk }
 import ./glowing { Flash, glow }
-import ./labels { draw_numbers }
+import ./numbers { draw_numbers }
 import ./pen { circle, trace_path }
 import ./spotlight { Spotlight }
 
@@ -22,8 +22,8 @@ pub fn Marks.draw(self, pen: CanvasRenderingContext2D, camera: Camera, density: 
   claim if @spotlight is not none { Spotlight.draw called and draw_numbers called }
 
   // Nothing is drawn over a number. Every other shape is one of these two.
-  claim before circle(_, _, _) { labels.draw_number never called }
-  claim before trace_path(_, _, _) { labels.draw_number never called }
+  claim before circle(_, _, _) { numbers.draw_number never called }
+  claim before trace_path(_, _, _) { numbers.draw_number never called }
 
   pen.save()
   pen.scale(density, density)

@@ -7,14 +7,14 @@ fn overlap(a: Pixel, b: Pixel) -> Bool { (a.0 - b.0).abs() < 30.0 and (a.1 - b.1
 
 test "a number stays on the stage when the hammer moves its fleck off the middle" {
   close_up = Camera { width: 700, height: 700, middle_x: 350.0, middle_y: 350.0, radius: 10_000.0 }
-  places = place_labels(close_up, Point { x: 0.0, y: 0.008 }, [], [Point { x: 0.0, y: 0.1 }])
-  expect places[0].0 == 350.0 and 9.0 <= places[0].1 < 270.0
+  numbers = lay_out(close_up, Point { x: 0.0, y: 0.008 }, [], [Point { x: 0.0, y: 0.1 }])
+  expect numbers[0].0 == 350.0 and 9.0 <= numbers[0].1 < 270.0
 }
 
 test "two blows that landed close together both have a number to read on a phone" {
   phone = Camera { width: 360, height: 330, middle_x: 180.0, middle_y: 165.0, radius: 400.0 }
-  places = place_labels(phone, middle, [], [Point { x: 0.1, y: 0.0 }, Point { x: 0.11, y: 0.01 }])
-  expect not overlap(places[0], places[1])
+  numbers = lay_out(phone, middle, [], [Point { x: 0.1, y: 0.0 }, Point { x: 0.11, y: 0.01 }])
+  expect not overlap(numbers[0], numbers[1])
 }
 
 type Side = Int where 290 <= it <= 1_500
@@ -44,14 +44,14 @@ fn trail_of(legs: [(Percent, Percent)]) -> List<Point> {
 }
 
 fn expect_readable(camera: Camera, trail: [Point], dents: [Point]) {
-  places = place_labels(camera, middle, trail, dents)
-  expect places.size == dents.size
-  for index, place in places {
-    (to_right, to_bottom) = (F64(camera.width) - place.0, F64(camera.height) - place.1)
-    expect min(place.0, to_right) >= 15.0 and min(place.1, to_bottom) >= 9.0
+  numbers = lay_out(camera, middle, trail, dents)
+  expect numbers.size == dents.size
+  for index, number in numbers {
+    (to_right, to_bottom) = (F64(camera.width) - number.0, F64(camera.height) - number.1)
+    expect min(number.0, to_right) >= 15.0 and min(number.1, to_bottom) >= 9.0
     expect to_right >= 112.0 + 15.0 or to_bottom >= 40.0 + 9.0  // The zoom buttons are there.
-    expect not overlap(place, camera.pixel_of(middle))
-    expect not places[..index].any(other => overlap(place, other))
+    expect not overlap(number, camera.pixel_of(middle))
+    expect not numbers[..index].any(other => overlap(number, other))
   }
 }
 
@@ -79,9 +79,9 @@ test "forty numbers can be read even if the trail leaves no room" {
 }
 
 // How far a pixel is from the lozenge's box.
-fn distance_from(place: Pixel, pixel: Pixel) -> F64 {
+fn distance_from(number: Pixel, pixel: Pixel) -> F64 {
   (x, y) =
-    (pixel.0.clamp(place.0 - 15.0, place.0 + 15.0), pixel.1.clamp(place.1 - 9.0, place.1 + 9.0))
+    (pixel.0.clamp(number.0 - 15.0, number.0 + 15.0), pixel.1.clamp(number.1 - 9.0, number.1 + 9.0))
   (pixel.0 - x).hypot(pixel.1 - y)
 }
 
@@ -96,13 +96,13 @@ test "where there's room, the numbers of blows that land on a fleck keep off it 
 ) {
   (camera, trail) = (camera_for(width, height, scale, 0, 0), trail_of(legs))
   points = dents.map(((x, y)) => Point { x: F64(x) / 10_000.0, y: F64(y) / 10_000.0 })
-  for place in place_labels(camera, middle, trail, points) {
-    expect distance_from(place, camera.pixel_of(middle)) > 0.006 * camera.radius + 6.0
+  for number in lay_out(camera, middle, trail, points) {
+    expect distance_from(number, camera.pixel_of(middle)) > 0.006 * camera.radius + 6.0
     for leg in 1..trail.size {
       (from, to) = (camera.pixel_of(trail[leg - 1]), camera.pixel_of(trail[leg]))
       for share in [0.0, 0.25, 0.5, 0.75, 1.0] {
         pixel = (from.0 + share * (to.0 - from.0), from.1 + share * (to.1 - from.1))
-        expect distance_from(place, pixel) > 0.0003 * camera.radius
+        expect distance_from(number, pixel) > 0.0003 * camera.radius
       }
     }
   }
@@ -116,7 +116,7 @@ test "a number that has room is on its own ray" (
   angle: u8,
 ) {
   camera = camera_for(width, height, 32, across / 8, down / 8)
-  place = place_labels(camera, middle, [], [Point.polar(0.1, F64(angle))])[0]
-  point = camera.point_at(place.0, place.1)
+  number = lay_out(camera, middle, [], [Point.polar(0.1, F64(angle))])[0]
+  point = camera.point_at(number.0, number.1)
   expect point.distance_to(Point.polar(point.radius(), F64(angle))) < 1e-9
 }
