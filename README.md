@@ -161,6 +161,6 @@ The proofs share three gaps:
 
 - site/src/bronze/ has the model and its claims, with no vars or views. Start with tuning.stet and tremble.stet, and strip.stet for your blows.
 - site/src/picture/ turns that into pixels. easel.stet, and what it calls, runs as Wasm.
-- site/src/ has the page. gong.stet, hammering.stet and clock.stet hold its state, and each panel has a file and page tests. bookmarking.stet keeps the address, by the rules in place.stet. slider.stet and stopping.stet decide what a touch or a press is meant for. timing.tests has the plain model of the beats.
+- site/src/ has the page. gong.stet, hammering.stet and clock.stet hold its state, and each panel has a file and page tests. bookmarking.stet keeps the address, by the rules in bookmark.stet. slider.stet and stopping.stet decide what a touch or a press is meant for. timing.tests has the plain model of the beats.
 
 The page uses Stet's look, icons, dialog and extra/gestures, and the zoom rules and buttons of extra/zoomable. It leaves out the `Zoomable` view, which enlarges a finished picture, since the flecks have to be painted again at each scale. It also leaves out extra/data_table, since the overtones are seven toggle buttons, with nothing to sort or filter, and Stet's router, which can't start at an address that has a user name.

@@ -1,16 +1,16 @@
-// Keeps the visitor's place in the address.
+// Keeps the address at the gong, the blow and the sieve that are showing.
 import ./address
+import ./bookmark { Bookmark }
 import ./clock
 import ./gong
 import ./hammering
-import ./place { Place }
 import ./sifting
 
 // A browser ignores or refuses changes of address that come too fast, as a drag's would.
 const time_between_writes = 500ms
 
 // The visitor's own blows aren't in it, so it stops just before them.
-live wanted = Place {
+live wanted = Bookmark {
   seed: gong.seed,
   blow: hammering.strip.last_untouched(clock.struck),
   sieve: sifting.setting,
@@ -23,7 +23,7 @@ pub fn write_now() {
   address.write(@kept)
 }
 
-task follow_the_place {
+task follow_the_page {
   loop {
     await until @wanted != @kept
     write_now()

@@ -1,10 +1,10 @@
 // Pouring a gong, and choosing which.
 import icons { Icon }
+import ./bookmark { Seed, last_seed }
 import ./bookmarking
 import ./clock
 import ./gong
 import ./hammering
-import ./place { Seed, last_seed }
 import ./striking
 
 fn pour(seed: Seed) {
@@ -13,8 +13,8 @@ fn pour(seed: Seed) {
   clock.start_over()
   striking.turn_off()
 
-  // The address follows only a change of place, and pouring the same gong again may make none. But
-  // a pour always leaves its gong's own link there, so "/" becomes "/?gong=7".
+  // The address follows only a change to its parts, and pouring the same gong again may make none.
+  // But a pour always leaves its gong's own link there, so "/" becomes "/?gong=7".
   bookmarking.write_now()
 }
 

@@ -1,8 +1,8 @@
 // Which gong is on the page, and which of its overtones are left to ring.
 import ./address
+import ./bookmark { Seed }
 import ./bronze/casting { cast }
 import ./bronze/tremble { Mix }
-import ./place { Seed }
 
 pub var seed: Seed = address.opened_at.seed
 pub var mix = Mix.all

@@ -1,5 +1,5 @@
 // Following one fleck, and the blows that move it.
-import ./bronze/flecks { FleckId, fleck_count, pour }
+import ./bronze/flecks { FleckId, fleck_count, fleck_homes }
 import ./bronze/journey { Journey }
 import ./bronze/point { Point, radius_in_microns }
 import ./clock
@@ -20,7 +20,7 @@ const dents_in_view = 2.6
 
 var chosen: FleckId? = none
 
-live homes = pour()
+live homes = fleck_homes()
 
 pub live spotlight = @chosen.map(id => Spotlight {
   journey: Journey(@homes[id], hammering.blows, clock.struck),

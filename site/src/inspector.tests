@@ -19,7 +19,7 @@ fn heading(tab: BrowserTab) -> Text { tab.texts(css(".inspector h2"))[0] }
 
 fn chosen_home(tab: BrowserTab) -> Spot {
   number = heading(tab)[6..].replace(",", "").to_int() else panic("no fleck is chosen")
-  pour()[number - 1]
+  fleck_homes()[number - 1]
 }
 
 test "a click zooms to the fleck under it, and lights the blows whose dents it lies in" {

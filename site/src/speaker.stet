@@ -37,7 +37,7 @@ task play {
 
   context = @audio else return
   rate = context.sample_rate
-  var (node, gong) = await sound.keep(context, () => Voice(rate), Voice.fill) else {
+  var (node, voice) = await sound.keep(context, () => Voice(rate), Voice.fill) else {
     @has_failed = true
     return
   }
@@ -47,9 +47,9 @@ task play {
   loop {
     await until @unsent is not none
     (cues, force) = @unsent.take() else continue
-    await gong.run((edit it) => {
+    await voice.run((edit it) => {
       it.follow(cues)
-      it.strike(force)
+      it.knock(force)
     })
   }
 }

@@ -3,7 +3,7 @@ import random
 import test_tabs { BrowserTab, css, wait }
 import ./bronze/blow { Blow }
 import ./bronze/casting { cast }
-import ./bronze/flecks { pour }
+import ./bronze/flecks { fleck_homes }
 import ./bronze/overtone { Overtone }
 import ./bronze/point { Spot }
 import ./bronze/smith { plan_blows }
@@ -24,7 +24,7 @@ const fineness = 65
 type Model { blows: List<Blow>, vibration: Vibration, struck: Int = 0, leads: List<Int> = [] }
 
 fn Model.new(seed: Int) -> Model {
-  (pairs, homes) = (cast(seed), pour())
+  (pairs, homes) = (cast(seed), fleck_homes())
   places = homes.filter(home => home.x < 0).map(home => home.point())
   Model { blows: plan_blows(pairs, seed), vibration: Vibration(pairs, places) }
 }

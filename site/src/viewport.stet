@@ -17,18 +17,18 @@ const most_pixels = 1_400_000.0
 var width = 1.0
 var height = 1.0
 var screen_density = 1.0
-var place = Zoom()
+var framing = Zoom()
 
 live across = Extent(@width, min(@width, @height))
 live down = Extent(@height, min(@width, @height))
-pub live scale = @place.scale
+pub live scale = @framing.scale
 
 // This camera is in CSS pixels, as the pointer is.
 pub live lens = Camera {
   width: to_pixels(@width),
   height: to_pixels(@height),
-  middle_x: drawn_at(0.5, @place.x, @scale, @across),
-  middle_y: drawn_at(0.5, @place.y, @scale, @down),
+  middle_x: drawn_at(0.5, @framing.x, @scale, @across),
+  middle_y: drawn_at(0.5, @framing.y, @scale, @down),
   radius: min(@width, @height) * @scale / span,
 }
 
@@ -42,7 +42,7 @@ pub fn resize(new_width: F64, new_height: F64, new_density: F64) {
 
 pub fn follow(motion: Motion) {
   fly_to.stop()
-  @place.follow(motion, @across, @down, closest)
+  @framing.follow(motion, @across, @down, closest)
 }
 
 pub fn zoom_by(factor: F64) {
@@ -53,17 +53,17 @@ pub fn zoom_by(factor: F64) {
 pub action fly_to(point: Point, new_scale: F64) {
   restart if running
 
-  from = @place
+  from = @framing
   var to = Zoom(new_scale, 0.5 + point.x / span, 0.5 - point.y / span)
   to.follow(Motion { x: 0.0, y: 0.0 }, @across, @down, closest)
   start = await Window.next_frame()
   loop {
     time = (await Window.next_frame() - start) / flight_ms
     if time >= 1.0 { break }
-    @place = partway(from, to, time * time * (3.0 - 2.0 * time))
+    @framing = partway(from, to, time * time * (3.0 - 2.0 * time))
   }
 
-  @place = to
+  @framing = to
 }
 
 // The view pans most while it's widest, so that its goal doesn't swing out of sight.

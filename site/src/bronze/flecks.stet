@@ -12,7 +12,7 @@ pub const twin_count = 50_000
 pub type FleckId = Int where 0 <= it < fleck_count
 
 // Where each fleck is poured. They're spread like a sunflower's seeds, and then jostled.
-pub fn pour() -> List<Spot> {
+pub fn fleck_homes() -> List<Spot> {
   claim result.size == 100_000
   claim every twin in 0..twin_count { result[2 * twin + 1] == result[2 * twin].mirrored() }
 
@@ -120,11 +120,11 @@ pub fn Sheet.go_to(edit self, struck: Size) {
   require struck <= @blows.size
   claim @struck == struck and @homes == old @homes and @blows == old @blows
 
-  while @struck < struck { @strike() }
-  while @struck > struck { @take_back() }
+  while @struck < struck { @step_forward() }
+  while @struck > struck { @step_back() }
 }
 
-// Takes back the blows that have landed, as far as the first that `blows` doesn't share.
+// Undoes the blows that have landed, as far as the first that `blows` doesn't share.
 pub fn Sheet.set_blows(edit self, blows: [Blow]) {
   claim @homes == old @homes and @blows == blows
 
@@ -134,21 +134,21 @@ pub fn Sheet.set_blows(edit self, blows: [Blow]) {
   @blows = blows
 }
 
-fn Sheet.strike(edit self) {
+fn Sheet.step_forward(edit self) {
   require @struck < @blows.size
 
   shove(edit @flecks, @blows[@struck], 1)
   @struck += 1
 }
 
-fn Sheet.take_back(edit self) {
+fn Sheet.step_back(edit self) {
   require @struck > 0
 
   @struck -= 1
   shove(edit @flecks, @blows[@struck], -1)
 }
 
-// A blow lands when this is 1, and is taken back when it's -1.
+// A blow lands when this is 1, and is undone when it's -1.
 type Direction = Int where -1 <= it <= 1
 
 fn shove(edit flecks: [Fleck], blow: Blow, direction: Direction) {

@@ -5,7 +5,7 @@ import ./strip { Strip }
 import ./visitor { good_place }
 
 test "the flecks are all different, and cover the disc evenly" {
-  homes = pour()
+  homes = fleck_homes()
   expect Set.of(homes).size == 100_000
   expect homes.all(home => home.point().radius() < 1.003)
   expect 24_800 < homes.count(home => home.point().radius() < 0.5) < 25_200
@@ -36,7 +36,7 @@ fn nearest_fleck(point: Point, homes: [Spot], blows: [Blow]) -> FleckId? {
 }
 
 test "a fleck is found where the hammer has left it" {
-  (homes, id) = (pour(), each(0, 31_337, 99_999))
+  (homes, id) = (fleck_homes(), each(0, 31_337, 99_999))
   blows = List.filled(10, blow_at(homes[id].x - 30_000, homes[id].y))
   expect nearest_fleck(homes[id].point().plus(Point { x: 0.03, y: 0.0 }), homes, blows) == id
   expect nearest_fleck(Point { x: 0.9, y: 0.9 }, homes, blows) is none
@@ -44,7 +44,7 @@ test "a fleck is found where the hammer has left it" {
 
 // In a sample of every gong's flecks, this gong's were hammered furthest.
 test "the quick search finds the fleck that following all of them does" {
-  (homes, blows) = (pour(), plan_blows(cast(2_851), 2_851))
+  (homes, blows) = (fleck_homes(), plan_blows(cast(2_851), 2_851))
   var sheet = Sheet(homes, blows)
   sheet.go_to(364)
   furthest =
@@ -59,7 +59,7 @@ test "the quick search finds the fleck that following all of them does" {
 // Of 700 gongs that were struck like this, this one's flecks went furthest.
 test "the quick search misses no fleck after a visitor strikes one place 60 times" {
   set_time_limit(120s)
-  (homes, pairs) = (pour(), cast(287))
+  (homes, pairs) = (fleck_homes(), cast(287))
   at = good_place(pairs[0])
   var strip = Strip(pairs, 287)
   for _ in 0..60 {

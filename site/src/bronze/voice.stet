@@ -46,11 +46,11 @@ type Partial {
   wanted_volume: F64 = 0.0,
 }
 
-// `knock` is how loud the hammer's own ring still is.
+// `knock_volume` is how loud the hammer's own ring still is.
 pub type Voice {
   sample_seconds: F64,
   seconds: F64 = 0.0,
-  knock: F64 = 0.0,
+  knock_volume: F64 = 0.0,
   partials: List<Partial>,
 }
 
@@ -72,7 +72,7 @@ pub fn Voice.follow(edit self, cues: [Cue]) {
 }
 
 // `force` is a percentage.
-pub fn Voice.strike(edit self, force: Int) { @knock = max(@knock, 0.002 * F64(force)) }
+pub fn Voice.knock(edit self, force: Int) { @knock_volume = max(@knock_volume, 0.002 * F64(force)) }
 
 pub fn Voice.fill(edit self, edit samples: [F32]) {
   for edit sample in samples { sample = F32(@next_sample()) }
@@ -82,8 +82,8 @@ fn Voice.next_sample(edit self) -> F64 {
   // Every pitch here is a whole number of hertz, so the clock can start over each second.
   @seconds = (@seconds + @sample_seconds).floor_mod(1.0)
   ease = 40.0 * @sample_seconds
-  @knock -= @knock * ease
-  var height = @knock * (tau * 1_523.0 * @seconds).sin() * (tau * 587.0 * @seconds).sin()
+  @knock_volume -= @knock_volume * ease
+  var height = @knock_volume * (tau * 1_523.0 * @seconds).sin() * (tau * 587.0 * @seconds).sin()
   for overtone in Overtone.all {
     edit partial = @partials[Int(overtone)]
     partial.lead += partial.beat * @sample_seconds

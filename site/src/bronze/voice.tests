@@ -25,7 +25,7 @@ test "the hardest blow on the whole chord doesn't clip" {
   var voice = Voice(8_000.0)
   voice.follow(Overtone.all.map(_ => Cue { beat: 0, phase: 0, is_heard: true }))
   ringing = loudness(edit voice, 3)[2]
-  voice.strike(100)
+  voice.knock(100)
   expect ringing < loudness(edit voice, 1)[0] < 1.0
 }
 
@@ -40,7 +40,7 @@ test "each overtone sounds at its own pitch, and dies away once it's no longer h
     expect rises.count(is_rise => is_rise) == hertz
   }
 
-  voice.strike(100)
+  voice.knock(100)
   voice.follow(Overtone.all.map(_ => Cue { beat: 0, phase: 0, is_heard: false }))
   expect loudness(edit voice, 4)[3] < 0.000_01
 }

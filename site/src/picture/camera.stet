@@ -3,7 +3,7 @@ import ../bronze/point { Point }
 
 pub type Pixels = Int where 0 <= it <= 16_384
 
-// A place in the picture, across and down.
+// How far across and down the picture something is.
 pub type Pixel = (F64, F64)
 
 // The size of the picture, and the middle and the radius of the gong in it, all in pixels.

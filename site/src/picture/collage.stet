@@ -6,7 +6,7 @@ import ./color { Color, blend, night }
 import ./paper { Dab, Stamp, cut_count }
 
 // A dab, and how many pixels it comes after the top left corner of its stamp.
-type Mark { offset: u32, dab: Dab }
+type OffsetDab { offset: u32, dab: Dab }
 
 // The pixels have a margin that's a stamp wide, so that no stamp has to be clipped.
 pub type Collage {
@@ -14,7 +14,7 @@ pub type Collage {
   margin: Int,
   row_size: Int,
   colors: List<Color>,
-  stamps: List<List<Mark>>,
+  stamps: List<List<OffsetDab>>,
 }
 
 pub fn Collage.new(camera: Camera) -> Collage {
@@ -22,14 +22,20 @@ pub fn Collage.new(camera: Camera) -> Collage {
   margin = stamps[0].side
   row_size = camera.width + 2 * margin
   colors = List.filled(row_size * (camera.height + 2 * margin), night)
-  Collage { camera, margin, row_size, colors, stamps: stamps.map(stamp => marks(stamp, row_size)) }
+  Collage {
+    camera,
+    margin,
+    row_size,
+    colors,
+    stamps: stamps.map(stamp => offset_dabs(stamp, row_size)),
+  }
 }
 
-fn marks(stamp: Stamp, row_size: Int) -> List<Mark> {
-  var found = List<Mark>()
+fn offset_dabs(stamp: Stamp, row_size: Int) -> List<OffsetDab> {
+  var found = List<OffsetDab>()
   for at, dab in stamp.dabs {
     if dab.beneath == 256 { continue }
-    found.push(Mark { offset: u32(at / stamp.side * row_size + at % stamp.side), dab })
+    found.push(OffsetDab { offset: u32(at / stamp.side * row_size + at % stamp.side), dab })
   }
 
   found
@@ -43,9 +49,9 @@ pub fn Collage.paste(edit self, cut: Int, point: Point, color: Color) {
   stamp_on(edit @colors[row * @row_size + column..], @stamps[cut], color)
 }
 
-fn stamp_on(edit colors: [Color], stamp: [Mark], color: Color) {
-  for mark in stamp {
-    colors[mark.offset] = blend(colors[mark.offset], mark.dab.beneath, color, mark.dab.paper)
+fn stamp_on(edit colors: [Color], stamp: [OffsetDab], color: Color) {
+  for next in stamp {
+    colors[next.offset] = blend(colors[next.offset], next.dab.beneath, color, next.dab.paper)
   }
 }
 

@@ -1,7 +1,7 @@
 // Makes the picture of one gong. This is the heavy part of each frame, so it runs as Wasm.
 import ../bronze/blow { Blow }
 import ../bronze/casting { cast }
-import ../bronze/flecks { Sheet, pour, twin_count }
+import ../bronze/flecks { Sheet, fleck_homes, twin_count }
 import ../bronze/point { Point }
 import ../bronze/sieve { Sieve, Tally, tally }
 import ../bronze/tremble { Mix, Vibration }
@@ -29,9 +29,9 @@ pub unique type Easel {
   claim @sheet.flecks.size == 100_000 and @vibration.place_count == twin_count
 
 export fn Easel.new(seed: Int, blows: [Blow]) -> Easel {
-  claim result.sheet.homes == pour() and result.sheet.blows == blows
+  claim result.sheet.homes == fleck_homes() and result.sheet.blows == blows
 
-  (pairs, homes) = (cast(seed), pour())
+  (pairs, homes) = (cast(seed), fleck_homes())
   places = List.filled_by(twin_count, twin => homes[2 * twin].point())
   Easel {
     sheet: Sheet(homes, blows),

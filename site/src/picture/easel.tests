@@ -45,7 +45,7 @@ test "the mask is mirrored, and covers as much of the disc as its count says" {
 }
 
 test "on both sides of the gong, a fleck is lit or dark by the tremble of its own home" {
-  (pairs, homes) = (cast(4), pour())
+  (pairs, homes) = (cast(4), fleck_homes())
   blows = plan_blows(pairs, 4)
   sample = List.filled_by(3_030, index => homes[33 * index])
   vibration = Vibration(pairs, sample.map(home => home.point()))

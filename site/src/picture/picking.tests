@@ -1,6 +1,6 @@
 // Checks what's picked against the painter's own pixels.
 import ../bronze/casting { cast }
-import ../bronze/flecks { Fleck, Sheet, pour }
+import ../bronze/flecks { Fleck, Sheet, fleck_homes }
 import ../bronze/instant { Instant }
 import ../bronze/smith { plan_blows }
 import ../bronze/tremble { Mix }
@@ -35,7 +35,7 @@ fn shows(id: FleckId, camera: Camera, flecks: [Fleck], light: Light) -> Bool {
 test "wherever there's paper, the fleck that's picked is the one that shows" {
   set_time_limit(180s)
   (sieve, mix, struck) = each((0, Mix.all, 0), (75, Mix.all, 364), (67, Mix.only(:lace), 150))
-  (pairs, homes) = (cast(7), pour())
+  (pairs, homes) = (cast(7), fleck_homes())
   blows = plan_blows(pairs, 7)
   var sheet = Sheet(homes, blows)
   sheet.go_to(struck)
